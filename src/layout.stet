@@ -1,0 +1,95 @@
+// The piles on the bed, and the rules for moving runs between them.
+import ./cards { Card }
+
+pub const pile_count = 7
+
+pub type PileIndex = Int where 0 <= it < pile_count
+
+pub data Layout { piles: [List<Card>; pile_count] }
+
+// Takes the top `count` cards of one pile, flips them as a block and lays them on another.
+pub data Move { from: PileIndex, count: Size, to: PileIndex }
+
+pub type Refusal = same_pile | not_a_run | wrong_number | too_warm
+
+pub type Status = awake | stuck | asleep
+
+// The rule for a move. A flipped run lands on its old top card, which now shows its other face.
+pub spec fn is_legal(layout: Layout, move: Move) -> Bool {
+  source = layout.piles[move.from]
+  target = layout.piles[move.to]
+  move.from != move.to
+    and move.count >= 1
+    and cards.ends_in_run(source, move.count)
+    and (target.size == 0
+      or (target[target.size - 1].up.number == source[source.size - 1].down.number + 1
+        and target[target.size - 1].up.warmth < 4))
+}
+
+// Returns why the move isn't allowed, or none if it is.
+pub fn Layout.refusal(self, move: Move) -> Refusal? {
+  claim (result is none) == is_legal(self, move)
+
+  if move.from == move.to { return :same_pile }
+  source = @piles[move.from]
+  if not (1 <= move.count <= cards.run_length(source)) { return :not_a_run }
+  top = @piles[move.to].last() else return none
+  if top.up.number != source[source.size - 1].down.number + 1 { return :wrong_number }
+  if top.up.warmth == cards.too_warm { return :too_warm }
+  none
+}
+
+pub fn Layout.legal_moves(self) -> List<Move> {
+  var moves = List<Move>()
+  for from, source in @piles {
+    for count in 1..=cards.run_length(source) {
+      for to in 0..pile_count {
+        move = Move { from, count, to }
+        if @refusal(move) is none { moves.push(move) }
+      }
+    }
+  }
+
+  moves
+}
+
+pub fn Layout.card_count(self) -> Int { @piles.sum(pile => pile.size) }
+
+pub fn Layout.is_clear(self) -> Bool {
+  claim result == every pile in @piles { pile.size == 0 }
+
+  @piles.all(pile => pile.is_empty())
+}
+
+pub fn Layout.status(self) -> Status {
+  claim (result is :asleep) == @is_clear()
+  claim if result is :stuck {
+    every move: Move { not is_legal(self, move) }
+  }
+
+  claim if result is :awake {
+    any move: Move { is_legal(self, move) }
+  }
+
+  if @is_clear() { return :asleep }
+
+  // A run lands on its top card, so it can go only where that card could go alone.
+  for from in 0..pile_count {
+    for to in 0..pile_count {
+      if @refusal(Move { from, count: 1, to }) is none { return :awake }
+    }
+  }
+
+  :stuck
+}
+
+// Plays one turn: the run moves, a whole run drifts off, and then every face warms or cools.
+pub fn Layout.play(edit self, move: Move) {
+  proved require is_legal(self, move)
+
+  block = @piles[move.from].split_off(@piles[move.from].size - move.count)
+  edit target = @piles[move.to]
+  target.append(cards.flip_block(block))
+  if cards.run_length(target) == cards.highest { target.truncate(target.size - cards.highest) }
+  for edit pile in @piles { cards.pass_turn(edit pile) }
+}

@@ -1,0 +1,32 @@
+// Layouts for tests.
+import ./cards { Card, Number }
+import ./layout { Layout }
+
+// Reads piles such as "87 - 3*", each from the bottom up. A dash is an empty pile, and so are the
+// piles that are left out. A star makes the face before it too warm.
+pub fn layout_of(text: Str) -> Layout {
+  var made = Layout { piles: [List<Card>(); layout.pile_count] }
+  for at, word in text.words().list() {
+    edit pile = made.piles[at]
+    for byte in word.bytes {
+      match byte {
+        '-' => {}
+        '*' => pile[pile.size - 1].up.warmth = cards.too_warm
+        else => pile.push(Card.showing(Number.of(Int(byte - '0')) else panic("not a card")))
+      }
+    }
+  }
+
+  made
+}
+
+// Writes the piles as `layout_of` reads them.
+pub fn text_of(shown: Layout) -> Text {
+  shown.piles
+    .map(pile => if pile.is_empty() { "-" } else { pile.map(card_text).join("") })
+    .join(" ")
+}
+
+fn card_text(card: Card) -> Text {
+  if card.up.warmth == cards.too_warm { "{card.up.number}*" } else { "{card.up.number}" }
+}
