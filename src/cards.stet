@@ -53,10 +53,20 @@ pub fn flip_block(block: [Card]) -> List<Card> {
   block.reversed().map(card => card.flipped())
 }
 
+pub spec fn without_whole_run(pile: [Card]) -> [Card] {
+  if ends_in_run(pile, 8) { pile[..pile.size - 8] } else { pile }
+}
+
+// Removes a run from 8 down to 1, if the pile ends in one.
+pub fn drift_off(edit pile: List<Card>) {
+  claim pile == without_whole_run(old pile)
+
+  if run_length(pile) >= highest { pile.truncate(pile.size - highest) }
+}
+
 // Lets a turn pass. Only the upper face of the top card is exposed.
 pub fn pass_turn(edit pile: List<Card>) {
-  claim pile.size == (old pile).size
-  claim every i, card in pile { has_aged((old pile)[i], card, i == pile.size - 1) }
+  claim is_a_turn_later(old pile, pile)
 
   size = pile.size
   for i, edit card in pile {
@@ -68,8 +78,13 @@ pub fn pass_turn(edit pile: List<Card>) {
 fn warmer(warmth: Warmth) -> Warmth { min(warmth + 1, too_warm) }
 fn cooler(warmth: Warmth) -> Warmth { max(warmth - 1, 0) }
 
-// Whether `after` is the card `before`, a turn later.
-pub spec fn has_aged(before: Card, after: Card, is_on_top: Bool) -> Bool {
+// Whether `after` holds the same cards as `before`, with each face warmed or cooled by one turn.
+pub spec fn is_a_turn_later(before: [Card], after: [Card]) -> Bool {
+  after.size == before.size
+    and every i, card in after { has_aged(before[i], card, i == after.size - 1) }
+}
+
+spec fn has_aged(before: Card, after: Card, is_on_top: Bool) -> Bool {
   after.up.number == before.up.number
     and after.down.number == before.down.number
     and after.up.warmth == (before.up.warmth + if is_on_top { 1 } else { -1 }).clamp(0, 4)

@@ -83,13 +83,51 @@ pub fn Layout.status(self) -> Status {
   :stuck
 }
 
+// The pile at `at` once the run has landed.
+spec fn after_landing(layout: Layout, move: Move, at: PileIndex) -> [Card] {
+  source = layout.piles[move.from]
+  cut = (source.size - move.count).clamp(0, source.size)
+  if at == move.from { return source[..cut] }
+  if at != move.to { return layout.piles[at] }
+  layout.piles[at] + source[cut..].reversed().map(card => Card { up: card.down, down: card.up })
+}
+
+// The same pile, without a whole run that the move completed.
+spec fn after_drifting(layout: Layout, move: Move, at: PileIndex) -> [Card] {
+  pile = after_landing(layout, move, at)
+  if at == move.to { cards.without_whole_run(pile) } else { pile }
+}
+
 // Plays one turn: the run moves, a whole run drifts off, and then every face warms or cools.
 pub fn Layout.play(edit self, move: Move) {
   proved require is_legal(self, move)
+  claim every at in 0..pile_count {
+    cards.is_a_turn_later(after_drifting(old self, move, at), @piles[at])
+  }
+
+  // Nothing is laid on a face that's too warm.
+  claim every at, pile in old @piles {
+    if pile.last() is some(top) and top.up.warmth == cards.too_warm { @piles[at].size <= pile.size }
+  }
+
+  // Cards only leave as one whole run.
+  claim (old self).card_count() - @card_count() is 0 | 8
+
+  @land(move)
+  cards.drift_off(edit @piles[move.to])
+  @pass_turn()
+}
+
+fn Layout.land(edit self, move: Move) {
+  proved require move.from != move.to and move.count <= @piles[move.from].size
+  claim every at in 0..pile_count { @piles[at] == after_landing(old self, move, at) }
 
   block = @piles[move.from].split_off(@piles[move.from].size - move.count)
-  edit target = @piles[move.to]
-  target.append(cards.flip_block(block))
-  if cards.run_length(target) == cards.highest { target.truncate(target.size - cards.highest) }
+  @piles[move.to].append(cards.flip_block(block))
+}
+
+fn Layout.pass_turn(edit self) {
+  claim every at in 0..pile_count { cards.is_a_turn_later((old @piles)[at], @piles[at]) }
+
   for edit pile in @piles { cards.pass_turn(edit pile) }
 }
