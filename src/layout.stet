@@ -118,6 +118,14 @@ pub fn Layout.play(edit self, move: Move) {
   @pass_turn()
 }
 
+pub fn Layout.after(take self, move: Move) -> Layout {
+  proved require is_legal(self, move)
+
+  var next = self
+  next.play(move)
+  next
+}
+
 fn Layout.land(edit self, move: Move) {
   proved require move.from != move.to and move.count <= @piles[move.from].size
   claim every at in 0..pile_count { @piles[at] == after_landing(old self, move, at) }

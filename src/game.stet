@@ -1,0 +1,43 @@
+// One game: the layout, and the earlier ones that undo goes back to.
+import ./layout { Layout, Move, Refusal }
+
+// Warmth stops at both ends of its range, so a turn can't be worked backward. Undo keeps whole
+// layouts instead.
+pub type Game { pub readonly layout: Layout, pub readonly past: List<Frozen<Layout>> = [] }
+
+pub fn Game.new(take dealt: Layout) -> Game { Game { layout: dealt } }
+
+pub fn Game.turns_played(self) -> Size { @past.size }
+
+// Plays the move, or returns why it isn't allowed.
+pub fn Game.play(edit self, move: Move) -> Refusal? {
+  claim (result is none) == layout.is_legal(old @layout, move)
+  claim if result is not none { self == old self }
+  claim if result is none { @layout == (old @layout).after(move) }
+
+  if @layout.refusal(move) is some(refusal) { return refusal }
+  @past.push(Frozen.of(@layout))
+  @layout = @layout.after(move)
+  none
+}
+
+// Takes back the last turn. Returns false if there isn't one.
+pub fn Game.undo(edit self) -> Bool {
+  claim result == ((old @past).size > 0)
+  claim if not result { self == old self }
+
+  earlier = @past.pop() else return false
+  @layout = earlier.value
+  true
+}
+
+// This covers the history too, so it holds for any number of undos in a row.
+pub proof fn undo_restores_everything(game: Game, move: Move) {
+  claim identical(played_and_undone(game, move), game)
+}
+
+fn played_and_undone(game: Game, move: Move) -> Game {
+  var changed = game
+  if changed.play(move) is none { _ = changed.undo() }
+  changed
+}
