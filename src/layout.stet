@@ -40,6 +40,8 @@ pub fn Layout.refusal(self, move: Move) -> Refusal? {
 }
 
 pub fn Layout.legal_moves(self) -> List<Move> {
+  claim every move in result { is_legal(self, move) }
+
   var moves = List<Move>()
   for from, source in @piles {
     for count in 1..=cards.run_length(source) {

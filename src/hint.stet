@@ -1,0 +1,111 @@
+// Looks ahead for a way to clear a layout.
+import ./cards { Card }
+import ./layout { Layout, Move }
+
+pub type Outlook =
+  | win(List<Move>)  // These moves clear the layout.
+  | no_win           // Every layout that can be reached was tried.
+  | unsure(Move)     // The search gave up. This move starts toward the tidiest layout that it saw.
+
+// How many layouts a search may keep. It runs between two keys, so it has to be quick.
+pub const usual_budget = 30_000
+
+// Whether each move is legal in its turn, and the last one leaves no cards.
+pub spec fn wins(start: Layout, moves: [Move]) -> Bool {
+  first = moves.first() else return start.is_clear()
+  layout.is_legal(start, first) and wins(start.after(first), moves[1..])
+}
+
+// Plays the moves by the game's own rules, to see whether they win.
+pub fn replays_to_win(start: Layout, moves: [Move]) -> Bool {
+  claim result == wins(start, moves)
+
+  var current = start
+  for at, move in moves {
+    invariant wins(start, moves) == wins(current, moves[at..])
+
+    if current.refusal(move) is not none { return false }
+    current = current.after(move)
+  }
+
+  current.is_clear()
+}
+
+pub fn look_ahead(start: Layout, budget: Size = usual_budget) -> Outlook {
+  claim if result is :win(moves) { wins(start, moves) }
+
+  outlook = search(start, budget)
+  if outlook is :win(moves) and not replays_to_win(start, moves) {
+    panic("the search's moves don't win")
+  }
+
+  outlook
+}
+
+// A layout that the search has reached, with the node and the move that led to it.
+type Node { layout: Layout, turns: Size, origin: (Size, Move)? }
+
+// A best-first search, so its wins are short but may not be the shortest.
+fn search(start: Layout, budget: Size) -> Outlook {
+  if start.is_clear() { return :win([]) }
+  var nodes: List<Node> = [Node { layout: start, turns: 0, origin: none }]
+  var seen = Set.of([fingerprint(start)]), waiting = Heap<(Int, Size)>()
+  waiting.push((0, 0), (a, b) => a < b)
+
+  while waiting.pop((a, b) => a < b) is some((_, at)) {
+    if at > 0 and nodes.size > budget { return :unsure(most_promising_move(nodes)) }
+    (current, turns) = (nodes[at].layout, nodes[at].turns + 1)
+    for move in current.legal_moves() {
+      next = current.after(move)
+      if not seen.add(fingerprint(next)) { continue }
+      is_won = next.is_clear()
+      waiting.push((untidiness(next) * 3 + turns, nodes.size), (a, b) => a < b)
+      nodes.push(Node { layout: next, turns, origin: (at, move) })
+      if is_won { return :win(moves_to(nodes, nodes.size - 1)) }
+    }
+  }
+
+  :no_win
+}
+
+fn moves_to(nodes: [Node], end: Size) -> List<Move> {
+  var moves = List<Move>(), at = end
+  while nodes[at].origin is some((parent, move)) {
+    moves.push(move)
+    at = parent
+  }
+
+  moves.reversed()
+}
+
+fn most_promising_move(nodes: [Node]) -> Move {
+  best = nodes[1..].find_min_by(node => untidiness(node.layout)) else panic("no move was tried")
+  moves_to(nodes, best + 1)[0]
+}
+
+// Guesses how far a layout is from clear. A card counts for more if it isn't where a whole run
+// would have it.
+fn untidiness(current: Layout) -> Int {
+  var total = 0
+  for pile in current.piles {
+    if not pile.is_empty() { total += 1 }
+    for at, card in pile {
+      wanted = if at == 0 { cards.highest } else { pile[at - 1].up.number - 1 }
+      total += if card.up.number == wanted { 1 } else { 4 }
+    }
+  }
+
+  total
+}
+
+// Equal for two layouts only if they have the same piles, with the same warmth, in any order.
+fn fingerprint(current: Layout) -> List<u8> {
+  var piles = current.piles.map(pile => pile.flat_map(card_bytes))
+  piles.sort()
+  piles.join([0])
+}
+
+// Neither byte is 0, which separates the piles.
+fn card_bytes(card: Card) -> List<u8> {
+  [u8(card.up.number * 16 + card.up.warmth), u8(card.down.number * 16 + card.down.warmth)]
+}
