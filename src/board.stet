@@ -1,0 +1,100 @@
+// Draws the piles. Each grows down the screen, so its exposed card is the lowest.
+import extra/tui { Color, Frame, Style }
+import ./app { Held }
+import ./cards { Card, Face, Warmth }
+import ./layout { Layout, PileIndex }
+
+const card_width = 10
+
+pub const width = layout.pile_count * (card_width + 1) - 1
+
+// A row of letters, and then the tallest pile: four dealt cards with seven more shown landing on
+// them. The exposed card takes two extra rows.
+pub const height = 1 + 4 + 7 + 2
+
+data Heat { word: Str, gauge: Str, color: Color }
+
+// The word and the gauge say the same as the color, for a terminal that has none.
+fn heat(warmth: Warmth) -> Heat {
+  match warmth {
+    0 => Heat { word: "  cold  ", gauge: "─", color: :numbered(75) }
+    1 => Heat { word: "  cool  ", gauge: "▂", color: :numbered(73) }
+    2 => Heat { word: "  mild  ", gauge: "▄", color: :numbered(143) }
+    3 => Heat { word: "  warm  ", gauge: "▆", color: :numbered(208) }
+    4 => Heat { word: "too warm", gauge: "█", color: :numbered(167) }
+  }
+}
+
+// A pile's name, which is also its key.
+pub fn letter(pile: PileIndex) -> Char { Char(u8('a' + pile)) }
+
+pub fn draw(edit frame: Frame, shown: Layout, held: Held?) {
+  for at, pile in shown.piles {
+    column = at * (card_width + 1)
+    held_count = if held is some(hand) and hand.from == at { hand.count } else { 0 }
+    landing = landing_cards(shown, held, at)
+    label = if held_count > 0 {
+      "[{letter(at)}]"
+    } else if landing.is_empty() {
+      " {letter(at)}"
+    } else {
+      "▸{letter(at)}◂"
+    }
+
+    is_marked = held_count > 0 or not landing.is_empty()
+    frame.put(column + 3, 0, label, Style {
+      bold: is_marked,
+      dim: held is not none and not is_marked,
+    })
+
+    var row = 1
+    for depth, card in pile {
+      draw_edge(edit frame, column, row, card, is_held: depth >= pile.size - held_count)
+      row += 1
+    }
+
+    if pile.last() is some(top) {
+      draw_body(edit frame, column, row, top.up)
+      row += 2
+    } else if landing.is_empty() {
+      draw_hollow(edit frame, column, row)
+    }
+
+    for depth, card in landing {
+      frame.put(column, row + depth, "┆ {card.up.number}  ({card.down.number}) ┆", Style {
+        dim: true,
+      })
+    }
+  }
+}
+
+// The held cards as they would land on this pile, or nothing if they can't.
+fn landing_cards(shown: Layout, held: Held?, to: PileIndex) -> List<Card> {
+  hand = held else return []
+  if shown.refusal(hand.move_to(to)) is not none { return [] }
+  cards.flip_block(shown.piles[hand.from].last_items(hand.count))
+}
+
+// The row that shows even when a card is covered. Its underside is in parentheses.
+fn draw_edge(edit frame: Frame, column: Int, row: Int, card: Card, is_held: Bool) {
+  (up, down) = (heat(card.up.warmth), heat(card.down.warmth))
+  outline = Style { color: up.color }
+  frame.put(column, row, "╭", outline)
+  frame.append(" {card.up.number} ", Style { bold: true, reverse: is_held })
+  frame.append(up.gauge, outline)
+  frame.append("({card.down.number})", Style { dim: true })
+  frame.append(down.gauge, Style { color: down.color })
+  frame.append("╮", outline)
+}
+
+fn draw_body(edit frame: Frame, column: Int, row: Int, face: Face) {
+  shown = heat(face.warmth)
+  frame.put(column, row, "│{shown.word}│", Style { color: shown.color })
+  frame.put(column, row + 1, "╰────────╯", Style { color: shown.color })
+}
+
+fn draw_hollow(edit frame: Frame, column: Int, row: Int) {
+  for down, line in ["╭┄┄┄┄┄┄┄┄╮", "┆        ┆", "╰┄┄┄┄┄┄┄┄╯"] {
+    frame.put(column, row + down, line, Style { dim: true })
+  }
+}

@@ -1,0 +1,54 @@
+// What the game says to the player. Each of these fits on one row.
+import ./app { App }
+import ./board { letter }
+import ./cards
+import ./layout { Layout, Move, Refusal }
+
+pub fn progress(app: App) -> Text {
+  "night {app.night} · turn {app.game.turns_played()} · {app.game.layout.card_count()} cards"
+}
+
+// What came of the last key.
+pub fn notice(app: App) -> Text {
+  match (app.notice else return "") {
+    :empty_pile => "There's nothing there to pick up."
+    :refused(move, reason) => refusal(app.game.layout, move, reason)
+    :drifted_off => "A whole run drifts off. Your eyes grow heavy."
+    :undone => "You roll back over."
+    :nothing_to_undo => "There's nothing to undo."
+  }
+}
+
+fn refusal(current: Layout, move: Move, reason: Refusal) -> Text {
+  match reason {
+    :same_pile => "A run has to move to another pile."
+    :not_a_run => "Those cards don't count down by one."
+    :too_warm => "Pile {letter(move.to)} is too warm to lay anything on."
+    :wrong_number => "Not on {letter(move.to)}. {what_it_needs(current, move)}"
+  }
+}
+
+fn what_it_needs(current: Layout, move: Move) -> Text {
+  top = current.piles[move.from].last() else panic("a run has a top card")
+  landing = top.down.number
+  place = if landing == cards.highest {
+    "an empty pile"
+  } else {
+    "the number {landing + 1}, or an empty pile"
+  }
+
+  "The {top.up.number} flips to {landing}, which needs {place}."
+}
+
+// What the player can do now.
+pub fn prompt(app: App) -> Text {
+  match app.game.layout.status() {
+    :asleep =>
+      "You're asleep, after {app.game.turns_played().with_noun("turn", "turns")}. Good night."
+    :stuck => "You're stuck, with no legal move left. Press u to undo."
+    :awake => match app.held {
+      none => "Press a pile's letter to pick up its run."
+      some(held) => "Holding {held.count.with_noun("card", "cards")}. Letter to lay, ↑↓ for more or fewer, Esc to put back."
+    }
+  }
+}
