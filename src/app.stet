@@ -2,6 +2,7 @@
 import ./cards
 import ./deal { Night }
 import ./game { Game }
+import ./hint { Outlook }
 import ./layout { Layout, Move, PileIndex, Refusal }
 
 // The cards that the player has picked up. They stay on their pile until they're laid.
@@ -10,33 +11,44 @@ pub data Held { from: PileIndex, count: Size }
 pub fn Held.move_to(self, to: PileIndex) -> Move { Move { from: @from, count: @count, to } }
 
 // What came of the last key.
-pub type Notice = empty_pile | refused(Move, Refusal) | drifted_off | undone | nothing_to_undo
+pub type Notice =
+  | empty_pile
+  | refused(Move, Refusal)
+  | drifted_off
+  | undone
+  | nothing_to_undo
+  | hint(Outlook)
 
 pub type App {
   pub readonly night: Night,
   pub readonly game: Game,
   pub readonly held: Held? = none,
   pub readonly notice: Notice? = none,
+  // What's left of the last win that a hint found. Hints keep to it while it still wins, since a
+  // fresh search each turn could lead the player around in a circle.
+  plan: List<Move> = [],
 }
+  // A hint that claims a win is about the layout on the screen, and is never left over.
+  claim if @notice is some(:hint(:win(moves))) { hint.wins(@game.layout, moves) }
 
 pub fn App.new(night: Night, take dealt: Layout) -> App { App { night, game: Game.new(dealt) } }
 
 // Picks up this pile's run, or lays the held cards on it, or puts them back if they came from it.
 pub fn App.choose(edit self, pile: PileIndex) {
-  @notice = none
   match @held {
     none => @pick_up(pile)
-    some(held) if held.from == pile => @held = none
+    some(held) if held.from == pile => @put_back()
     some(held) => @lay(held.move_to(pile))
   }
 }
 
 fn App.pick_up(edit self, from: PileIndex) {
   count = cards.run_length(@game.layout.piles[from])
-  if count == 0 { @notice = :empty_pile } else { @held = Held { from, count } }
+  (@held, @notice) = if count == 0 { (none, :empty_pile) } else { (Held { from, count }, none) }
 }
 
 fn App.lay(edit self, move: Move) {
+  @notice = none
   cards_before = @game.layout.card_count()
   if @game.play(move) is some(refusal) {
     @notice = :refused(move, refusal)
@@ -44,6 +56,7 @@ fn App.lay(edit self, move: Move) {
   }
 
   @held = none
+  if @plan.first() == move { _ = @plan.remove(0) }
   if @game.layout.card_count() < cards_before { @notice = :drifted_off }
 }
 
@@ -62,4 +75,18 @@ pub fn App.put_back(edit self) { (@held, @notice) = (none, none) }
 pub fn App.undo(edit self) {
   @held = none
   @notice = if @game.undo() { :undone } else { :nothing_to_undo }
+}
+
+// Looks ahead, and picks up the run that it suggests moving.
+pub fn App.ask_for_hint(edit self) {
+  if @game.layout.status() is not :awake { return }
+  outlook: Outlook = if hint.replays_to_win(@game.layout, @plan) {
+    :win(@plan)
+  } else {
+    hint.look_ahead(@game.layout)
+  }
+
+  if outlook is :win(moves) { @plan = moves }
+  @held = outlook.next_move().map(move => Held { from: move.from, count: move.count })
+  @notice = :hint(outlook)
 }

@@ -7,6 +7,14 @@ pub type Outlook =
   | no_win           // Every layout that can be reached was tried.
   | unsure(Move)     // The search gave up. This move starts toward the tidiest layout that it saw.
 
+pub fn Outlook.next_move(self) -> Move? {
+  match self {
+    :win(moves) => moves.first()
+    :no_win => none
+    :unsure(move) => move
+  }
+}
+
 // How many layouts a search may keep. It runs between two keys, so it has to be quick.
 pub const usual_budget = 30_000
 

@@ -31,6 +31,7 @@ fn handle_keys(edit app: App) {
   if ui.is_pressed(:down) { app.change_count(-1) }
   if ui.is_pressed(:escape) { app.put_back() }
   if ui.is_pressed(:char('u')) { app.undo() }
+  if ui.is_pressed(:char('h')) { app.ask_for_hint() }
   if ui.is_pressed(:char('q')) { ui.quit() }
 }
 
@@ -46,6 +47,6 @@ fn screen(app: App) -> Frame {
 
   frame.put(0, height - 4, words.notice(app), Style { bold: true })
   frame.put(0, height - 3, words.prompt(app), Style {})
-  frame.put(0, height - 1, "a-g pile   u undo   q quit", Style { dim: true })
+  frame.put(0, height - 1, "a-g pile   u undo   h hint   q quit", Style { dim: true })
   frame
 }

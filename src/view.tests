@@ -81,3 +81,25 @@ test "a small window says what it needs" {
   var app = App.new(1, layout_of("5"))
   expect press(edit app, "", each((75, 24), (80, 19))).contains("Needs 76x20.")
 }
+
+test "a hint picks up its run, and takes no turn" {
+  shown = screen_after("8765 8765*", "h")
+  expect shown.contains("Found a win in 1 move. Lay 4 cards from b on a.")
+  expect shown.contains("[b]") and shown.contains("turn 0")
+  expect screen_after("8765 8765*", "ha").contains("You're asleep")
+}
+
+test "a hint goes away when the layout or the held cards change" {
+  expect not screen_after("8765 8765*", each("hc", "h{down}", "hu", "h\x1b"))
+    .contains("Found a win")
+}
+
+test "a lost game isn't called stuck while a move remains" {
+  shown = screen_after("5 5", "h")
+  expect shown.contains("no way to win") and not shown.contains("stuck")
+}
+
+test "there's no hint once the game has ended" {
+  piles = each("", "3* 7* 1 1 1 1 1")
+  expect screen_after(piles, "h") == screen_after(piles, "")
+}

@@ -2,6 +2,7 @@
 import ./app { App }
 import ./board { letter }
 import ./cards
+import ./hint { Outlook }
 import ./layout { Layout, Move, Refusal }
 
 pub fn progress(app: App) -> Text {
@@ -16,7 +17,21 @@ pub fn notice(app: App) -> Text {
     :drifted_off => "A whole run drifts off. Your eyes grow heavy."
     :undone => "You roll back over."
     :nothing_to_undo => "There's nothing to undo."
+    :hint(outlook) => advice(outlook)
   }
+}
+
+fn advice(outlook: Outlook) -> Text {
+  match outlook {
+    :win(moves) =>
+      "Found a win in {moves.size.with_noun("move", "moves")}. Lay {describe(moves[0])}."
+    :no_win => "There's no way to win from here. Undo, and ask again."
+    :unsure(move) => "No win in sight, but there may be one. Try {describe(move)}."
+  }
+}
+
+fn describe(move: Move) -> Text {
+  "{move.count.with_noun("card", "cards")} from {letter(move.from)} on {letter(move.to)}"
 }
 
 fn refusal(current: Layout, move: Move, reason: Refusal) -> Text {
