@@ -18,12 +18,14 @@ pub type Notice =
   | undone
   | nothing_to_undo
   | hint(Outlook)
+  | confirm_new_deal
 
 pub type App {
   pub readonly night: Night,
   pub readonly game: Game,
   pub readonly held: Held? = none,
   pub readonly notice: Notice? = none,
+  pub is_reading_rules: Bool = false,
   // What's left of the last win that a hint found. Hints keep to it while it still wins, since a
   // fresh search each turn could lead the player around in a circle.
   plan: List<Move> = [],
@@ -89,4 +91,17 @@ pub fn App.ask_for_hint(edit self) {
   if outlook is :win(moves) { @plan = moves }
   @held = outlook.next_move().map(move => Held { from: move.from, count: move.count })
   @notice = :hint(outlook)
+}
+
+// Deals the next night. Undo can't bring a game back, so one that's under way has to be asked
+// twice.
+pub fn App.ask_for_new_deal(edit self) {
+  is_under_way = @game.turns_played() > 0 and @game.layout.status() is not :asleep
+  if is_under_way and @notice != :confirm_new_deal {
+    (@held, @notice) = (none, :confirm_new_deal)
+    return
+  }
+
+  night = @night +% 1
+  self = App.new(night, deal.for_night(night))
 }

@@ -36,3 +36,15 @@ test "it says so if there's no terminal" {
   Terminal.attached = false
   expect main() == 1 and Log.lines.any(line => line.contains("can't use the terminal"))
 }
+
+test "--night chooses the deal" {
+  run_as_written()
+  Env.arguments = ["--night", "4294967295"]
+  Stdin.after(1s, "q")
+  expect main() == 0 and Stdout.out.contains("night 4294967295")
+}
+
+test "a night that isn't a number in range is refused" {
+  Env.arguments = ["--night", each("-1", "4294967296", "soon")]
+  expect main() == 2
+}

@@ -11,7 +11,8 @@ const height = 2 + board.height + 2 + 2
 
 // This runs again after every key, so change the state only inside a handler.
 pub fn show(edit app: App) {
-  handle_keys(edit app)
+  if app.is_reading_rules { close_rules_at_a_key(edit app) } else { handle_keys(edit app) }
+  if ui.is_pressed(:char('q')) { ui.quit() }
   ui.canvas((edit frame) => {
     if frame.columns < board.width or frame.rows < height {
       frame.put(0, 0, "Needs {board.width}x{height}.", Style {})
@@ -32,7 +33,17 @@ fn handle_keys(edit app: App) {
   if ui.is_pressed(:escape) { app.put_back() }
   if ui.is_pressed(:char('u')) { app.undo() }
   if ui.is_pressed(:char('h')) { app.ask_for_hint() }
-  if ui.is_pressed(:char('q')) { ui.quit() }
+  if ui.is_pressed(:char('n')) { app.ask_for_new_deal() }
+  if ui.is_pressed(:char('?')) { app.is_reading_rules = true }
+}
+
+fn close_rules_at_a_key(edit app: App) {
+  ui.intercept_keys(event => {
+    // These still quit, suspend and redraw.
+    if event is :key(:char('q'), _) | :key(_, :ctrl) { return false }
+    app.is_reading_rules = false
+    true
+  })
 }
 
 fn screen(app: App) -> Frame {
@@ -41,12 +52,28 @@ fn screen(app: App) -> Frame {
   progress = words.progress(app)
   frame.put(board.width - tui.display_width(progress), 0, progress, Style { dim: true })
 
-  var bed = Frame.new((board.width, board.height))
-  board.draw(edit bed, app.game.layout, app.held)
-  frame.put_frame(0, 2, bed)
+  if app.is_reading_rules { draw_rules(edit frame) } else { draw_game(edit frame, app) }
+  frame
+}
+
+fn draw_rules(edit frame: Frame) {
+  for row, line in words.rules.lines() { frame.put(0, 2 + row, line, Style {}) }
+  frame.put(0, height - 1, "Press q to quit, or another key to play.", Style { dim: true })
+}
+
+fn draw_game(edit frame: Frame, app: App) {
+  if app.game.layout.status() is :asleep {
+    for row, line in words.night_sky.lines() {
+      frame.put(12, 4 + row, line, Style { color: :numbered(105) })
+    }
+  } else {
+    var bed = Frame.new((board.width, board.height))
+    board.draw(edit bed, app.game.layout, app.held)
+    frame.put_frame(0, 2, bed)
+  }
 
   frame.put(0, height - 4, words.notice(app), Style { bold: true })
   frame.put(0, height - 3, words.prompt(app), Style {})
-  frame.put(0, height - 1, "a-g pile   u undo   h hint   q quit", Style { dim: true })
-  frame
+  keys = "a-g pile   u undo   h hint   n new deal   ? rules   q quit"
+  frame.put(0, height - 1, keys, Style { dim: true })
 }

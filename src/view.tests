@@ -103,3 +103,31 @@ test "there's no hint once the game has ended" {
   piles = each("", "3* 7* 1 1 1 1 1")
   expect screen_after(piles, "h") == screen_after(piles, "")
 }
+
+test "a new deal asks first if a game would be lost" {
+  expect screen_after("65 5", "abn").contains("Press n again")
+  expect screen_after("65 5", "abn\x1bn").contains("night 1 · turn 1")
+  expect screen_after("65 5", each("n", "abnn")).contains("night 2 · turn 0 · 24 cards")
+  expect screen_after("8765 8765", "abn").contains("night 2 · turn 0 · 24 cards")
+}
+
+test "the rules fit, and the key that closes them does nothing else" {
+  shown = screen_after("65 5", "?")
+  expect words.rules.lines().all(line => shown.contains(line))
+  expect screen_after("65 5", each("?a", "??", "?\x1b", "?n")) == screen_after("65 5", "")
+}
+
+test "whatever keys are pressed, no card is lost and the messages are true and fit" (
+  choices: List<u8>,
+) {
+  keys = ["a", "b", "c", "d", "e", "f", "g", "u", "h", "?", up, down, "\x1b"]
+  var app = App.new(1, layout_of("8765 13 8765 27 36 45"))
+  for choice in choices.first_items(40) {
+    shown = press(edit app, keys[choice % keys.size])
+    expect app.game.layout.card_count() is 0 | 8 | 16
+    if app.is_reading_rules { continue }
+    expect shown.contains(words.notice(app)) and shown.contains(words.prompt(app))
+    is_stuck = app.game.layout.legal_moves().is_empty() and not app.game.layout.is_clear()
+    expect shown.contains("stuck") == is_stuck
+  }
+}

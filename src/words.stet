@@ -18,6 +18,7 @@ pub fn notice(app: App) -> Text {
     :undone => "You roll back over."
     :nothing_to_undo => "There's nothing to undo."
     :hint(outlook) => advice(outlook)
+    :confirm_new_deal => "Press n again to give up this deal, or Esc to keep it."
   }
 }
 
@@ -60,10 +61,42 @@ pub fn prompt(app: App) -> Text {
   match app.game.layout.status() {
     :asleep =>
       "You're asleep, after {app.game.turns_played().with_noun("turn", "turns")}. Good night."
-    :stuck => "You're stuck, with no legal move left. Press u to undo."
+    :stuck => "You're stuck, with no legal move left. Press u to undo, or n for a new deal."
     :awake => match app.held {
       none => "Press a pile's letter to pick up its run."
       some(held) => "Holding {held.count.with_noun("card", "cards")}. Letter to lay, ↑↓ for more or fewer, Esc to put back."
     }
   }
 }
+
+pub const rules = """
+  Clear the bed to fall asleep. A whole run, from 8 down to 1, drifts off.
+
+  FACES   A card's two numbers add up to 9. Its underside is in parentheses.
+
+  MOVES   Pick up a run that counts down by one, or the end of one. It flips
+          as a block, so 7 6 5 lands as 4 3 2. It goes on the next number
+          up, here a 5, or on any empty pile.
+          A shortcut: two piles fit if their exposed numbers add up to 10.
+
+  WARMTH  Each turn, exposed faces warm by one step and hidden faces cool.
+              cold ─    cool ▂    mild ▄    warm ▆    too warm █
+          Nothing can be laid on a face that's too warm, but you can still
+          move it, and so turn it to its cool side.
+
+  KEYS    a-g  pick up from a pile, then lay on another      u  undo
+          ↑ ↓  hold more or fewer cards                      h  hint
+          Esc  put them back                                 n  new deal
+  """
+
+pub const night_sky = """
+      ·          *                   ·            *
+          ▄▄█▀▀            ·                ·
+   *     ███                             Z
+         ███           *             z            ·
+          ▀▀█▄▄                   z
+     ·               ╭───────────╮           *
+                     │   ‿   ‿   │
+            *        │     o     │       ·
+                     ╰───────────╯
+  """
