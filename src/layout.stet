@@ -101,30 +101,26 @@ spec fn after_drifting(layout: Layout, move: Move, at: PileIndex) -> [Card] {
 }
 
 // Plays one turn: the run moves, a whole run drifts off, and then every face warms or cools.
-pub fn Layout.play(edit self, move: Move) {
+pub fn Layout.after(take self, move: Move) -> Layout {
   proved require is_legal(self, move)
   claim every at in 0..pile_count {
-    cards.is_a_turn_later(after_drifting(old self, move, at), @piles[at])
+    cards.is_a_turn_later(after_drifting(old self, move, at), result.piles[at])
   }
 
   // Nothing is laid on a face that's too warm.
   claim every at, pile in old @piles {
-    if pile.last() is some(top) and top.up.warmth == cards.too_warm { @piles[at].size <= pile.size }
+    if pile.last() is some(top) and top.up.warmth == cards.too_warm {
+      result.piles[at].size <= pile.size
+    }
   }
 
   // Cards only leave as one whole run.
-  claim (old self).card_count() - @card_count() is 0 | 8
-
-  @land(move)
-  cards.drift_off(edit @piles[move.to])
-  @pass_turn()
-}
-
-pub fn Layout.after(take self, move: Move) -> Layout {
-  proved require is_legal(self, move)
+  claim (old self).card_count() - result.card_count() is 0 | 8
 
   var next = self
-  next.play(move)
+  next.land(move)
+  cards.drift_off(edit next.piles[move.to])
+  next.pass_turn()
   next
 }
 

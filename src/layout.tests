@@ -1,11 +1,10 @@
 import ./samples { layout_of, text_of }
 
 fn after(text: Str, from: PileIndex, count: Size, to: PileIndex) -> Text {
-  var played = layout_of(text)
+  start = layout_of(text)
   move = Move { from, count, to }
-  if played.refusal(move) is some(refusal) { return "{refusal}" }
-  played.play(move)
-  text_of(played)
+  if start.refusal(move) is some(refusal) { return "{refusal}" }
+  text_of(start.after(move))
 }
 
 test "a run lands flipped, on a card that's one higher than its new bottom" {
