@@ -18,3 +18,15 @@ SPEC.md is a short brief, so these were decided here. README.md gives the result
 5. I'm told that I'm stuck only when no legal move remains.
 6. A hint claims a win only after finding one.
 7. Every deal can be won.
+
+## Other rules
+- Picking up, putting back and asking for a hint take no turn, so nothing warms.
+- The face that lands on top warms in that same turn.
+- A run can't be flipped where it lies. It has to go to another pile.
+- A refused run stays in hand, so that another pile can be tried.
+- Following the hints wins in as many moves as the first one said, which may not be the fewest.
+- A hint gives up after about 30,000 layouts, and then suggests a move without promising anything.
+- A game that can't be won isn't called stuck while a move remains. Only a hint tells you.
+- `n` has to be pressed twice once a turn has been played, unless you're asleep.
+- Nights run from 0 to 4,294,967,295, and then start again. A random one is from 1 to 99,999.
+- Nothing is saved when you quit.
