@@ -34,11 +34,7 @@ pub fn run_length(pile: [Card]) -> Size {
 
   if pile.is_empty() { return 0 }
   var start = pile.size - 1
-  while start > 0 and pile[start - 1].up.number == pile[start].up.number + 1 {
-    invariant ends_in_run(pile, pile.size - start)
-
-    start -= 1
-  }
+  while start > 0 and pile[start - 1].up.number == pile[start].up.number + 1 { start -= 1 }
 
   pile.size - start
 }

@@ -30,6 +30,7 @@ pub fn replays_to_win(start: Layout, moves: [Move]) -> Bool {
 
   var current = start
   for at, move in moves {
+    // What has been played so far is legal, so only the rest can decide it.
     invariant wins(start, moves) == wins(current, moves[at..])
 
     if current.refusal(move) is not none { return false }
