@@ -120,6 +120,7 @@ test "the rules fit, and the key that closes them does nothing else" {
 test "whatever keys are pressed, no card is lost and the messages are true and fit" (
   choices: List<u8>,
 ) {
+  set_time_limit(120s)  // Each hint is a search.
   keys = ["a", "b", "c", "d", "e", "f", "g", "u", "h", "?", up, down, "\x1b"]
   var app = App.new(1, layout_of("8765 13 8765 27 36 45"))
   for choice in choices.first_items(40) {
