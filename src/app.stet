@@ -74,7 +74,16 @@ pub fn App.change_count(edit self, step: Int) {
 
 pub fn App.put_back(edit self) { (@held, @notice) = (none, none) }
 
+// Takes back exactly one turn, if there is one.
 pub fn App.undo(edit self) {
+  claim if (old @game).past.size > 0 {
+    game.is_one_turn_back(old @game, @game) and @notice is some(:undone)
+  } else {
+    @game == old @game and @notice is some(:nothing_to_undo)
+  }
+
+  claim @held is none
+
   @held = none
   @notice = if @game.undo() { :undone } else { :nothing_to_undo }
 }

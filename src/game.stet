@@ -9,11 +9,26 @@ pub fn Game.new(take dealt: Layout) -> Game { Game { layout: dealt } }
 
 pub fn Game.turns_played(self) -> Size { @past.size }
 
+// Whether `after` is `before` with this move played, and nothing else.
+pub spec fn is_played(before: Game, move: Move, after: Game) -> Bool {
+  layout.is_legal(before.layout, move)
+    and after.layout == before.layout.after(move)
+    and is_one_turn_back(after, before)
+}
+
+// Whether `earlier` is the game just as it stood one turn before `later`.
+pub spec fn is_one_turn_back(later: Game, earlier: Game) -> Bool {
+  turns = earlier.past.size
+  later.past.size == turns + 1
+    and later.past[..turns] == earlier.past
+    and later.past[turns].value == earlier.layout
+}
+
 // Plays the move, or returns why it isn't allowed.
 pub fn Game.play(edit self, move: Move) -> Refusal? {
   claim (result is none) == layout.is_legal(old @layout, move)
   claim if result is not none { self == old self }
-  claim if result is none { @layout == (old @layout).after(move) }
+  claim if result is none { is_played(old self, move, self) }
 
   if @layout.refusal(move) is some(refusal) { return refusal }
   @past.push(Frozen.of(@layout))
@@ -24,7 +39,7 @@ pub fn Game.play(edit self, move: Move) -> Refusal? {
 // Takes back the last turn. Returns false if there isn't one.
 pub fn Game.undo(edit self) -> Bool {
   claim result == ((old @past).size > 0)
-  claim if not result { self == old self }
+  claim if result { is_one_turn_back(old self, self) } else { self == old self }
 
   earlier = @past.pop() else return false
   @layout = earlier.value

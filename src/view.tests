@@ -67,6 +67,12 @@ test "undo puts the screen back" {
   expect screen_after("65* 5", "u").contains("nothing to undo")
 }
 
+test "each u takes back one turn" {
+  expect screen_after("65* 5", "abbccdu\x1b") == screen_after("65* 5", "abbc")
+  expect screen_after("65* 5", "abbccduu\x1b") == screen_after("65* 5", "ab")
+  expect screen_after("65* 5", "abbccdu").contains("turn 2")
+}
+
 test "it says when you're stuck or asleep" {
   expect screen_after("3* 7* 1 1 1 1 1", "").contains("You're stuck")
   expect not screen_after("3* 7 1 1 1 1 1", "").contains("stuck")
