@@ -33,10 +33,26 @@ pub type App {
   // A hint that claims a win is about the layout on the screen, and is never left over.
   claim if @notice is some(:hint(:win(moves))) { hint.wins(@game.layout, moves) }
 
+  // Nothing else changes a card or takes a turn, and that covers actions that are added later.
+  claim every method except [choose, lay, undo, ask_for_new_deal] { @game == old @game }
+
 pub fn App.new(night: Night, take dealt: Layout) -> App { App { night, game: Game.new(dealt) } }
 
 // Picks up this pile's run, or lays the held cards on it, or puts them back if they came from it.
 pub fn App.choose(edit self, pile: PileIndex) {
+  claim if (old @held) is some(held) and layout.is_legal(old @game.layout, held.move_to(pile)) {
+    game.is_played(old @game, held.move_to(pile), @game)
+  } else {
+    @game == old @game
+  }
+
+  // With empty hands it picks up the whole run. A refused run stays in hand.
+  spec run = cards.run_length(old @game.layout.piles[pile])
+  claim match old @held {
+    none => @held == if run > 0 { Held { from: pile, count: run } } else { none }
+    some(held) => @held == if held.from != pile and @game == old @game { held } else { none }
+  }
+
   match @held {
     none => @pick_up(pile)
     some(held) if held.from == pile => @put_back()
@@ -90,6 +106,8 @@ pub fn App.undo(edit self) {
 
 // Looks ahead, and picks up the run that it suggests moving.
 pub fn App.ask_for_hint(edit self) {
+  claim if @game.layout.status() is :awake { @notice is some(:hint(_)) } else { self == old self }
+
   if @game.layout.status() is not :awake { return }
   outlook: Outlook = if hint.replays_to_win(@game.layout, @plan) {
     :win(@plan)
