@@ -35,8 +35,14 @@ pub type App {
 
   // Nothing else changes a card or takes a turn, and that covers actions that are added later.
   claim every method except [choose, lay, undo, ask_for_new_deal] { @game == old @game }
+  claim every method except [ask_for_new_deal] { @night == old @night }
 
 pub fn App.new(night: Night, take dealt: Layout) -> App { App { night, game: Game.new(dealt) } }
+
+// Whether the game is at its start, with the cards of the night whose number it shows.
+pub spec fn is_freshly_dealt(app: App) -> Bool {
+  app.game.layout == deal.for_night(app.night) and app.game.past.size == 0 and app.held is none
+}
 
 // Picks up this pile's run, or lays the held cards on it, or puts them back if they came from it.
 pub fn App.choose(edit self, pile: PileIndex) {
@@ -123,6 +129,14 @@ pub fn App.ask_for_hint(edit self) {
 // Deals the next night. Undo can't bring a game back, so one that's under way has to be asked
 // twice.
 pub fn App.ask_for_new_deal(edit self) {
+  claim if old (@game.past.size == 0
+      or @game.layout.is_clear()
+      or @notice is some(:confirm_new_deal)) {
+    @night == (old @night + 1) % (1 << 32) and is_freshly_dealt(self)
+  } else {
+    @night == old @night and @game == old @game and @notice is some(:confirm_new_deal)
+  }
+
   is_under_way = @game.turns_played() > 0 and @game.layout.status() is not :asleep
   if is_under_way and @notice != :confirm_new_deal {
     (@held, @notice) = (none, :confirm_new_deal)

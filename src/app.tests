@@ -25,3 +25,11 @@ test "a hint looks again after an undo, or a move of your own" {
   while app.game.layout.status() is :awake { _ = follow_hint(edit app) }
   expect app.game.layout.status() == :asleep
 }
+
+test "a new deal has the next night's cards, and the nights start again after the last" {
+  (night, next) = each((u32(1), u32(2)), (4_294_967_295, 0))
+  var app = App.new(night, deal.for_night(night))
+  app.ask_for_new_deal()
+  expect app.night == next and app.game.layout == deal.for_night(next)
+  expect app.game.layout != deal.for_night(night)
+}
