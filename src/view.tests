@@ -1,12 +1,18 @@
+import ./cards { Card, Face }
 import ./samples { layout_of }
+import ./screens { picture_of, picture_on }
 
 const up = "\x1b[A"
 const down = "\x1b[B"
 
-fn press(edit app: App, keys: Str, size: (Int, Int) = (board.width, height)) -> Text {
+fn frame_after(edit app: App, keys: Str, size: (Int, Int) = (board.width, height)) -> Frame {
   var session = ui.Session.new(size)
   session.send_keys(keys, uses_alt: false)
-  session.render((edit provider) => with ui.View = edit provider { show(edit app) }).text()
+  session.render((edit provider) => with ui.View = edit provider { show(edit app) })
+}
+
+fn press(edit app: App, keys: Str, size: (Int, Int) = (board.width, height)) -> Text {
+  frame_after(edit app, keys, size).text()
 }
 
 // Returns the text on the screen after these keys are typed.
@@ -26,6 +32,52 @@ fn pile_on(shown: Str, pile: Int) -> Text {
 
 test "a pile shows both faces of each card, and their warmth" {
   expect pile_on(screen_after("27*", ""), 0) == "a|╭ 2 ─(7)─╮|╭ 7 █(2)─╮|│too warm│|╰────────╯"
+}
+
+test "every face is drawn with its own number and warmth, covered or exposed, on every pile" {
+  (warmth_up, warmth_down, first) = (each(0..=4), each(0..=4), each(0..8))
+  var start = layout_of("")
+  for at, edit pile in start.piles {
+    var card = Card.showing((first + at) % 8 + 1)
+    (card.up.warmth, card.down.warmth) = (warmth_up, warmth_down)
+    pile = [card.flipped(), card]
+  }
+
+  var app = App.new(1, start)
+  expect picture_on(frame_after(edit app, "")) == picture_of(start, none)
+}
+
+// The color of each cell in a row.
+fn colors_in(frame: Frame, row: Int) -> List<tui.Color> {
+  frame.runs()[row].flat_map(run => List.filled(run.text.char_count(), run.style.color))
+}
+
+test "a face's color goes with its warmth" {
+  colors: List<tui.Color> = [75, 73, 143, 208, 167].map(number => :numbered(u8(number)))
+  (warmth_up, warmth_down) = (each(0..=4), each(0..=4))
+  var start = layout_of("")
+  start.piles[0].push(Card {
+    up: Face { number: 2, warmth: warmth_up },
+    down: Face { number: 7, warmth: warmth_down },
+  })
+
+  var app = App.new(1, start)
+  frame = frame_after(edit app, "")
+  (edge, body) = (colors_in(frame, 3), colors_in(frame, 4))
+  expect [edge[0], edge[4], edge[9], body[4]].all(color => color == colors[warmth_up])
+  expect edge[8] == colors[warmth_down]
+}
+
+test "the rules give the same words and gauges as the cards" {
+  legend = List.filled_by(5, at => "{screens.warmth_words[at]} {screens.gauges[at]}")
+  expect screen_after("5", "?").contains(legend.join("    "))
+}
+
+test "just the held cards are highlighted" {
+  var app = App.new(1, layout_of("1765 432"))
+  for (keys, held) in [("", ""), ("a", "7 6 5"), (down, "6 5"), ("ab", "4 3 2"), ("\x1b", "")] {
+    expect ui.highlighted_text(frame_after(edit app, keys)).words().list().join(" ") == held
+  }
 }
 
 test "a held run is shown as it would land, only where it can" {

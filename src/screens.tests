@@ -1,0 +1,65 @@
+// What the screen ought to show, worked out a pile at a time and with none of the drawing code.
+import extra/tui { Frame }
+import ./app { Held }
+import ./cards { Card }
+import ./layout { Layout, Move }
+
+pub const gauges: List<Text> = ["─", "▂", "▄", "▆", "█"]
+pub const warmth_words: List<Text> = ["cold", "cool", "mild", "warm", "too warm"]
+
+// Each pile's rows, from its letter down. No row is left out, however tall the pile is.
+pub fn picture_of(shown: Layout, held: Held?) -> List<List<Text>> {
+  List.filled_by(7, at => {
+    pile = shown.piles[at]
+    outlines = outlines_on(shown, held, at)
+    letter = "abcdefg"[at..at + 1]
+    var rows: List<Text> = [
+      if held?.from == at {
+        "[{letter}]"
+      } else if outlines.is_empty() {
+        letter
+      } else {
+        "▸{letter}◂"
+      },
+    ]
+
+    rows += pile.map(edge_of)
+    if pile.last() is some(top) {
+      word = warmth_words[top.up.warmth]
+      margin = " ".repeat((8 - word.size) / 2)
+      rows += ["│{margin}{word}{margin}│", "╰────────╯"]
+    } else if outlines.is_empty() {
+      rows += ["╭┄┄┄┄┄┄┄┄╮", "┆        ┆", "╰┄┄┄┄┄┄┄┄╯"]
+    }
+
+    rows + outlines
+  })
+}
+
+fn edge_of(card: Card) -> Text {
+  "╭ {card.up.number} {gauges[card.up.warmth]}({card.down.number}){gauges[card.down.warmth]}╮"
+}
+
+// The held cards as they would land, last card first and the other way up.
+fn outlines_on(shown: Layout, held: Held?, to: Int) -> List<Text> {
+  hand = held else return []
+  if shown.refusal(Move { from: hand.from, count: hand.count, to }) is not none { return [] }
+  source = shown.piles[hand.from]
+  List.filled_by(hand.count, at => {
+    card = source[source.size - 1 - at]
+    "┆ {card.down.number}  ({card.up.number}) ┆"
+  })
+}
+
+// Reads the piles from a screen of 76 by 20, in the form that `picture_of` gives.
+pub fn picture_on(screen: Frame) -> List<List<Text>> {
+  lines = screen.text().lines().map(line => line.pad_end(76).char_list())
+  List.filled_by(7, at => {
+    var rows = lines[2..16].map(line => {
+      "{line[at * 11..at * 11 + 10].map(char => "{char}").join("").trim()}"
+    })
+
+    while rows.last() == "" { _ = rows.pop() }
+    rows
+  })
+}
