@@ -1,0 +1,181 @@
+// Whole games, played by their keys, against a model of the keys in README.md and NOTES.md. The
+// model takes the turns themselves from Layout, where they're proved.
+import random
+import extra/term_ui as ui
+import extra/tui { Frame }
+import ./app { App, Held }
+import ./cards
+import ./deal
+import ./layout { Layout, Move }
+import ./samples { layout_of }
+import ./screens { picture_of, picture_on }
+import ./view
+
+const up = "\x1b[A"
+const down = "\x1b[B"
+const escape = "\x1b"
+const letters = "abcdefg"
+const asks_again = "Press n again"
+
+type Model {
+  night: u32 = 1,
+  layouts: List<Layout>,  // From the deal to now.
+  held: Held? = none,
+  notice: Text = "",  // How the message about the last key begins, if there is one.
+  is_reading_rules: Bool = false,
+}
+
+fn Model.now(self) -> Layout { @layouts[@layouts.size - 1] }
+fn Model.has_ended(self) -> Bool { @now().legal_moves().is_empty() }
+
+// Only a search knows what a hint will say, so the model reads that from the screen.
+fn Model.press(edit self, key: Str, shown: Frame) {
+  if replace(edit @is_reading_rules, false) { return }
+  match key {
+    "?" => @is_reading_rules = true
+    "u" => {
+      (@held, @notice) = (none, if @layouts.size > 1 { "You roll" } else { "There's nothing to" })
+      if @layouts.size > 1 { _ = @layouts.pop() }
+    }
+    "n" => if @layouts.size == 1 or @now().is_clear() or @notice == asks_again {
+      self = Model { night: @night + 1, layouts: [deal.for_night(@night + 1)] }
+    } else {
+      (@held, @notice) = (none, asks_again)
+    }
+    "h" => if not @has_ended() { @read_hint(shown.text().lines()[16]) }
+    else => @handle_cards(key)
+  }
+}
+
+fn Model.handle_cards(edit self, key: Str) {
+  if key == escape { (@held, @notice) = (none, "") }
+  if letters.find(key[0]) is some(pile) { @choose(pile) }
+  if (key == up or key == down) and @held is some(hand) {
+    count = if key == up { hand.count + 1 } else { hand.count - 1 }
+    if 1 <= count <= cards.run_length(@now().piles[hand.from]) {
+      (@held, @notice) = (Held { from: hand.from, count }, "")
+    }
+  }
+}
+
+fn Model.choose(edit self, pile: Int) {
+  now = @now()
+  hand = @held else {
+    count = cards.run_length(now.piles[pile])
+    (@held, @notice) = if count > 0 {
+      (Held { from: pile, count }, "")
+    } else {
+      (none, "There's nothing there")
+    }
+
+    return
+  }
+
+  move = Move { from: hand.from, count: hand.count, to: pile }
+  match now.refusal(move) {
+    some(:same_pile) => (@held, @notice) = (none, "")
+    some(:too_warm) => @notice = "Pile {Char(letters[pile])} is too warm"
+    some(:wrong_number) => @notice = "Not on {Char(letters[pile])}."
+    some(:not_a_run) => panic("only a run can be held")
+    none => {
+      @layouts.push(now.after(move))
+      has_drifted = @now().card_count() < now.card_count()
+      (@held, @notice) = (none, if has_drifted { "A whole run drifts off" } else { "" })
+    }
+  }
+}
+
+// A hint has to name a legal move and pick up its cards, unless there's no way to win.
+fn Model.read_hint(edit self, said: Str) {
+  if said.starts_with("There's no way to win") {
+    (@held, @notice) = (none, said)
+    return
+  }
+
+  [count, _, "from", from, "on", to] =
+    said.words().list().last_items(6) else panic("it says {said}")
+  move = Move {
+    from: from[0] - 'a',
+    count: count.to_int() else panic("it says {said}"),
+    to: to[0] - 'a',
+  }
+
+  expect @now().refusal(move) is none
+  (@held, @notice) = (Held { from: move.from, count: move.count }, said)
+}
+
+fn Model.prompt(self) -> Text {
+  if @now().is_clear() { return "You're asleep, after {@layouts.size - 1} turn" }
+  if @has_ended() { return "You're stuck" }
+  if @held is some(hand) { "Holding {hand.count} card" } else { "Press a pile's letter" }
+}
+
+fn Model.check(self, shown: Frame) {
+  (lines, now) = (shown.text().lines(), @now())
+  card_count = now.piles.flat_map(pile => pile).size
+  expect lines[0].ends_with(" night {@night} · turn {@layouts.size - 1} · {card_count} cards")
+  expect lines[2].starts_with("Clear the bed") == @is_reading_rules
+  if @is_reading_rules { return }
+
+  expect lines[16].starts_with(@notice) and lines[16].is_blank() == @notice.is_empty()
+  expect lines[17].starts_with(@prompt())
+  if card_count > 0 { expect picture_on(shown) == picture_of(now, @held) }
+}
+
+// Random keys seldom make a move, so most of these lead toward one.
+fn Model.next_key(self, edit rng: random.Rng) -> Text {
+  if rng.below(40) == 0 or (@notice == asks_again and rng.below(3) == 0) { return "n" }
+  moves = @now().legal_moves().filter(move => @held is none or @held?.from == move.from)
+  if rng.below(3) > 0 and rng.choice(moves) is some(move) {
+    return "{Char(letters[if @held is none { move.from } else { move.to }])}"
+  }
+
+  keys: List<Text> = ["a", "b", "c", "d", "e", "f", "g", "u", "h", "?", "x", up, down, down, escape]
+  keys[rng.below(keys.size)]
+}
+
+test "after every key, the screen shows what the model says" {
+  set_time_limit(120s)  // Each hint and each deal is a search.
+  var rng = random.new(1), reached = Set<Text>()
+  starts = [
+    "8765 8765",
+    "8765* 21 65* 87",
+    "3 7* 1 1 1 1 1",
+    "3876543 28 8765* 8765 7 5",
+    "1118 8765432",
+  ]
+  for round in 0..30 {
+    start = layout_of(starts[round % starts.size])
+    var app = App.new(1, start), model = Model { layouts: [start] }
+    var session = ui.Session.new((76, 20))
+    for _ in 0..40 {
+      key = model.next_key(edit rng)
+      session.send_keys(key, uses_alt: false)
+      shown =
+        session.render((edit provider) => with ui.View = edit provider { view.show(edit app) })
+      model.press(key, shown)
+      expect app.game.layout == model.now()
+      model.check(shown)
+      reached.extend([model.notice, model.prompt(), "night {model.night}"])
+    }
+  }
+
+  // The games get as far as each kind of message.
+  wanted = [
+    "You're stuck",
+    "You're asleep",
+    "A whole run",
+    "You roll",
+    "There's nothing to",
+    "There's nothing there",
+    "Pile",
+    "Not on",
+    "Found a win",
+    "There's no way",
+    "No win in sight",
+    asks_again,
+    "night 3",
+  ]
+
+  expect wanted.filter(start => not reached.any(said => said.starts_with(start))) == []
+}
