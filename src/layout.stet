@@ -41,11 +41,20 @@ pub fn Layout.refusal(self, move: Move) -> Refusal? {
 
 pub fn Layout.legal_moves(self) -> List<Move> {
   claim every move in result { is_legal(self, move) }
+  claim every move: Move {
+    if is_legal(self, move) { result.has(move) }
+  }
 
   var moves = List<Move>()
   for from, source in @piles {
+    invariant lists_moves_before(self, moves, from, 0, 0)
+
     for count in 1..=cards.run_length(source) {
+      invariant lists_moves_before(self, moves, from, count, 0)
+
       for to in 0..pile_count {
+        invariant lists_moves_before(self, moves, from, count, to)
+
         move = Move { from, count, to }
         if @refusal(move) is none { moves.push(move) }
       }
@@ -53,6 +62,15 @@ pub fn Layout.legal_moves(self) -> List<Move> {
   }
 
   moves
+}
+
+// Whether `moves` has each legal move that's tried before this one.
+spec fn lists_moves_before(layout: Layout, moves: [Move], from: Int, count: Int, to: Int) -> Bool {
+  every move: Move {
+    is_earlier = move.from < from
+      or (move.from == from and (move.count < count or (move.count == count and move.to < to)))
+    if is_earlier and is_legal(layout, move) { moves.has(move) }
+  }
 }
 
 pub fn Layout.card_count(self) -> Int { @piles.sum(pile => pile.size) }
