@@ -21,6 +21,13 @@ pub fn Card.showing(number: Number) -> Card {
 
 pub fn Card.flipped(self) -> Card { Card { up: @down, down: @up } }
 
+pub spec fn adds_up_to_nine(card: Card) -> Bool { card.up.number + card.down.number == 9 }
+
+// How many of these cards have the number on either face.
+pub spec fn count_with(pile: [Card], number: Int) -> Int {
+  pile.count(card => card.up.number == number or card.down.number == number)
+}
+
 // Whether the top `count` cards of the pile count down by one.
 pub spec fn ends_in_run(pile: [Card], count: Int) -> Bool {
   0 <= count <= pile.size and every i in pile.size - count + 1..pile.size {

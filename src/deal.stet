@@ -12,8 +12,20 @@ pub const run_count = 3
 // One pile starts empty, so that there's always a first move.
 const dealt_piles = layout.pile_count - 1
 
+// The right 24 cards, all cold, in six piles of four.
+pub spec fn is_a_deal(dealt: Layout) -> Bool {
+  layout.has_cards_for(dealt, 3) and every at, pile in dealt.piles {
+    pile.size == if at < 6 { 4 } else { 0 } and every card in pile { is_new(card) }
+  }
+}
+
+spec fn is_new(card: Card) -> Bool {
+  cards.adds_up_to_nine(card) and card.up.warmth == 0 and card.down.warmth == 0
+}
+
 // Shuffles again until the look-ahead finds a win.
 pub fn for_night(night: Night) -> Layout {
+  claim is_a_deal(result)
   claim any moves: List<layout.Move> { hint.wins(result, moves) }
 
   var rng = random.new(night)
@@ -24,12 +36,36 @@ pub fn for_night(night: Night) -> Layout {
 }
 
 fn shuffled(edit rng: random.Rng) -> Layout {
+  claim is_a_deal(result)
+
   var deck = List.filled_by(run_count * cards.highest, at => Card.showing(at % cards.highest + 1))
+  prove every number in 1..=8 { cards.count_with(deck, number) == 6 } by { cases number }
   rng.shuffle(edit deck)
+  prove every number in 1..=8 { cards.count_with(deck, number) == 6 }
 
   var dealt = Layout { piles: [List<Card>(); layout.pile_count] }
   for at, card in deck {
+    invariant every to, pile in dealt.piles {
+      pile.size == if to < 6 { (at + 5 - to) / 6 } else { 0 }
+    }
+
+    invariant dealt.piles.sum(pile => pile.size) == at
+    invariant every pile in dealt.piles {
+      every each in pile { is_new(each) }
+    }
+
+    invariant every number in 1..=8 {
+      layout.count_with(dealt, number) == cards.count_with(deck[..at], number)
+    }
+
+    spec before = dealt
     dealt.piles[at % dealt_piles].push(if rng.below(2) == 0 { card } else { card.flipped() })
+    prove every number in 1..=8 {
+      layout.count_with(dealt, number)
+        == layout.count_with(before, number) + cards.count_with([card], number)
+    } by {
+      layout.count_follows_pile(before, dealt, at % dealt_piles, number)
+    }
   }
 
   dealt

@@ -75,6 +75,27 @@ spec fn lists_moves_before(layout: Layout, moves: [Move], from: Int, count: Int,
 
 pub fn Layout.card_count(self) -> Int { @piles.sum(pile => pile.size) }
 
+// Whether these are just the cards for some whole runs. Each adds up to 9, and a run takes two
+// cards that have any one number: one that shows it, and one that hides it.
+pub spec fn has_cards_for(layout: Layout, run_count: Int) -> Bool {
+  layout.piles.sum(pile => pile.size) == 8 * run_count
+    and every pile in layout.piles {
+      every card in pile { cards.adds_up_to_nine(card) }
+    }
+    and every number in 1..=8 { count_with(layout, number) == 2 * run_count }
+}
+
+pub spec fn count_with(layout: Layout, number: Int) -> Int {
+  layout.piles.sum(pile => cards.count_with(pile, number))
+}
+
+// If only one pile changes, a count changes by as much as that pile's does.
+pub proof fn count_follows_pile(before: Layout, after: Layout, at: PileIndex, number: Int) {
+  require every other in 0..pile_count { other == at or after.piles[other] == before.piles[other] }
+  claim count_with(after, number) - count_with(before, number)
+    == cards.count_with(after.piles[at], number) - cards.count_with(before.piles[at], number)
+}
+
 pub fn Layout.is_clear(self) -> Bool {
   claim result == every pile in @piles { pile.size == 0 }
 
