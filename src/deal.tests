@@ -14,3 +14,15 @@ test "a night's number gives its deal" {
   expect text_of(for_night(1)) == "5563 3186 8248 2645 7874 6228 -"
   expect for_night(1) != for_night(2)
 }
+
+// A shuffle is kept only if the look-ahead wins it, so tuning the search can change a night's deal.
+test "a night keeps its deal where the search only just finds a win, or gives up" {
+  set_time_limit(120s)  // Each of these uses most of a search's budget.
+  (night, piles) = each(
+    (u32(188), "3478 2428 1583 2364 7178 6644 -"),  // The first shuffle is won near the limit.
+    (2556, "5178 3831 1642 4775 5768 5266 -"),      // The first would be won a little past it.
+    (37, "1285 8166 2354 3664 8772 4714 -"),        // The search gives up on the first.
+  )
+
+  expect text_of(for_night(night)) == piles
+}
