@@ -4,6 +4,11 @@ import ./layout { Layout, Move, Refusal }
 // Warmth stops at both ends of its range, so a turn can't be worked backward. Undo keeps whole
 // layouts instead.
 pub type Game { pub readonly layout: Layout, pub readonly past: List<Frozen<Layout>> = [] }
+  // However it has been played and undone, a game that began with whole runs still has them.
+  claim if layout.has_whole_runs(if @past.size > 0 { @past[0].value } else { @layout }) {
+    layout.has_whole_runs(@layout)
+      and every earlier in @past { layout.has_whole_runs(earlier.value) }
+  }
 
 pub fn Game.new(take dealt: Layout) -> Game { Game { layout: dealt } }
 

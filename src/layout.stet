@@ -1,4 +1,6 @@
 // The piles on the bed, and the rules for moving runs between them.
+part proofs/layout
+
 import ./cards { Card }
 
 pub const pile_count = 7
@@ -89,11 +91,9 @@ pub spec fn count_with(layout: Layout, number: Int) -> Int {
   layout.piles.sum(pile => cards.count_with(pile, number))
 }
 
-// If only one pile changes, a count changes by as much as that pile's does.
-pub proof fn count_follows_pile(before: Layout, after: Layout, at: PileIndex, number: Int) {
-  require every other in 0..pile_count { other == at or after.piles[other] == before.piles[other] }
-  claim count_with(after, number) - count_with(before, number)
-    == cards.count_with(after.piles[at], number) - cards.count_with(before.piles[at], number)
+// Whether the cards that remain could all drift off.
+pub spec fn has_whole_runs(layout: Layout) -> Bool {
+  has_cards_for(layout, layout.piles.sum(pile => pile.size) / 8)
 }
 
 pub fn Layout.is_clear(self) -> Bool {
@@ -155,6 +155,11 @@ pub fn Layout.after(take self, move: Move) -> Layout {
 
   // Cards only leave as one whole run.
   claim (old self).card_count() - result.card_count() is 0 | 8
+
+  // No card is lost, doubled or swapped for another.
+  claim if has_whole_runs(old self) { has_whole_runs(result) } by {
+    if has_whole_runs(old self) { turn_keeps_whole_runs(old self, move, result) }
+  }
 
   var next = self
   next.land(move)
