@@ -33,6 +33,11 @@ pub type App {
   // A hint that claims a win is about the layout on the screen, and is never left over.
   claim if @notice is some(:hint(:win(moves))) { hint.wins(@game.layout, moves) }
 
+  // What's in hand is always a run that's on its pile.
+  claim if @held is some(held) {
+    held.count >= 1 and cards.ends_in_run(@game.layout.piles[held.from], held.count)
+  }
+
   // Nothing else changes a card or takes a turn, and that covers actions that are added later.
   claim every method except [choose, lay, undo, ask_for_new_deal] { @game == old @game }
   claim every method except [ask_for_new_deal] { @night == old @night }

@@ -18,10 +18,13 @@ pub fn Outlook.next_move(self) -> Move? {
 // How many layouts a search may keep. It runs between two keys, so it has to be quick.
 pub const usual_budget = 30_000
 
-// Whether each move is legal in its turn, and the last one leaves no cards.
+// Whether each move is legal in its turn, and the last one leaves no cards. A turn that runs out of
+// memory doesn't return, and so isn't part of a win.
 pub spec fn wins(start: Layout, moves: [Move]) -> Bool {
   first = moves.first() else return start.is_clear()
-  layout.is_legal(start, first) and wins(start.after(first), moves[1..])
+  layout.is_legal(start, first)
+    and start.after(first) returns _
+    and wins(start.after(first), moves[1..])
 }
 
 // Plays the moves by the game's own rules, to see whether they win.
@@ -42,6 +45,7 @@ pub fn replays_to_win(start: Layout, moves: [Move]) -> Bool {
 
 pub fn look_ahead(start: Layout, budget: Size = usual_budget) -> Outlook {
   claim if result is :win(moves) { wins(start, moves) }
+  claim if result is :unsure(move) { layout.is_legal(start, move) }
 
   outlook = search(start, budget)
   if outlook is :win(moves) and not replays_to_win(start, moves) {
@@ -54,17 +58,37 @@ pub fn look_ahead(start: Layout, budget: Size = usual_budget) -> Outlook {
 // A layout that the search has reached, with the node and the move that led to it.
 type Node { layout: Layout, turns: Size, origin: (Size, Move)? }
 
+// Whether the first node is `start`, and each other is a legal move on from an earlier one.
+spec fn grows_from(start: Layout, nodes: [Node]) -> Bool {
+  nodes.size > 0 and nodes[0].layout == start and every at, node in nodes {
+    match node.origin {
+      none => at == 0
+      some((parent, move)) => parent < at
+        and layout.is_legal(nodes[parent].layout, move)
+        and nodes[parent].layout.after(move) returns _
+        and nodes[parent].layout.after(move) == node.layout
+    }
+  }
+}
+
 // A best-first search, so its wins are short but may not be the shortest.
 fn search(start: Layout, budget: Size) -> Outlook {
+  claim if result is :win(moves) { wins(start, moves) }
+  claim if result is :unsure(move) { layout.is_legal(start, move) }
+
   if start.is_clear() { return :win([]) }
   var nodes: List<Node> = [Node { layout: start, turns: 0, origin: none }]
   var seen = Set.of([fingerprint(start)]), waiting = Heap<(Int, Size)>()
   waiting.push((0, 0), (a, b) => a < b)
 
   while waiting.pop((a, b) => a < b) is some((_, at)) {
+    invariant grows_from(start, nodes)
+
     if at > 0 and nodes.size > budget { return :unsure(most_promising_move(nodes)) }
     (current, turns) = (nodes[at].layout, nodes[at].turns + 1)
     for move in current.legal_moves() {
+      invariant grows_from(start, nodes) and at < nodes.size and nodes[at].layout == current
+
       next = current.after(move)
       if not seen.add(fingerprint(next)) { continue }
       is_won = next.is_clear()
@@ -78,8 +102,16 @@ fn search(start: Layout, budget: Size) -> Outlook {
 }
 
 fn moves_to(nodes: [Node], end: Size) -> List<Move> {
+  proved require end < nodes.size and grows_from(nodes[0].layout, nodes)
+  claim if nodes[end].layout.is_clear() { wins(nodes[0].layout, result) }
+  claim if result.size > 0 { layout.is_legal(nodes[0].layout, result[0]) }
+
   var moves = List<Move>(), at = end
   while nodes[at].origin is some((parent, move)) {
+    invariant at < nodes.size
+    invariant if nodes[end].layout.is_clear() { wins(nodes[at].layout, moves.reversed()) }
+    invariant if moves.last() is some(first) { layout.is_legal(nodes[at].layout, first) }
+
     moves.push(move)
     at = parent
   }
@@ -88,6 +120,9 @@ fn moves_to(nodes: [Node], end: Size) -> List<Move> {
 }
 
 fn most_promising_move(nodes: [Node]) -> Move {
+  proved require nodes.size > 0 and grows_from(nodes[0].layout, nodes)
+  claim layout.is_legal(nodes[0].layout, result)
+
   best = nodes[1..].find_min_by(node => untidiness(node.layout)) else panic("no move was tried")
   moves_to(nodes, best + 1)[0]
 }
