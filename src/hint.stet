@@ -1,4 +1,6 @@
 // Looks ahead for a way to clear a layout.
+part proofs/hint
+
 import ./cards { Card }
 import ./layout { Layout, Move }
 
@@ -144,8 +146,12 @@ fn untidiness(current: Layout) -> Int {
 
 // Equal for two layouts only if they have the same piles, with the same warmth, in any order.
 fn fingerprint(current: Layout) -> List<u8> {
+  claim is_fingerprint_of(result, current)
+
   var piles = current.piles.map(pile => pile.flat_map(card_bytes))
+  spec unsorted = piles
   piles.sort()
+  proof joined_piles_are_a_fingerprint(current, unsorted, piles)
   piles.join([0])
 }
 
