@@ -1,5 +1,5 @@
 // The piles on the bed, and the rules for moving runs between them.
-part proofs/layout
+part proofs/layout, proofs/order
 
 import ./cards { Card }
 
@@ -124,6 +124,9 @@ pub fn Layout.status(self) -> Status {
   :stuck
 }
 
+// Whether the layouts have the same piles, with the same warmth, in any order.
+pub spec fn is_rearranged(a: Layout, b: Layout) -> Bool { is_permutation(a.piles, b.piles) }
+
 // The pile at `at` once the run has landed.
 spec fn after_landing(layout: Layout, move: Move, at: PileIndex) -> [Card] {
   source = layout.piles[move.from]
@@ -139,12 +142,17 @@ spec fn after_drifting(layout: Layout, move: Move, at: PileIndex) -> [Card] {
   if at == move.to { cards.without_whole_run(pile) } else { pile }
 }
 
+// Whether `after` is what the move makes of `before`, card for card and face for face.
+pub spec fn is_after(before: Layout, move: Move, after: Layout) -> Bool {
+  every at in 0..pile_count {
+    cards.is_a_turn_later(after_drifting(before, move, at), after.piles[at])
+  }
+}
+
 // Plays one turn: the run moves, a whole run drifts off, and then every face warms or cools.
 pub fn Layout.after(take self, move: Move) -> Layout {
   proved require is_legal(self, move)
-  claim every at in 0..pile_count {
-    cards.is_a_turn_later(after_drifting(old self, move, at), result.piles[at])
-  }
+  claim is_after(old self, move, result)
 
   // Nothing is laid on a face that's too warm.
   claim every at, pile in old @piles {

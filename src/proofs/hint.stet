@@ -1,9 +1,6 @@
 // Lemmas about the search.
 part of hint
 
-// Whether the layouts have the same piles, with the same warmth, in any order.
-spec fn is_rearranged(a: Layout, b: Layout) -> Bool { is_permutation(a.piles, b.piles) }
-
 // Reads a fingerprint back, as far as each pile's bytes.
 spec fn is_fingerprint_of(key: [u8], current: Layout) -> Bool {
   is_permutation(key.parts(0), current.piles.map(pile => pile_bytes(pile)))
@@ -70,7 +67,7 @@ proof fn bytes_keep_count(piles: [List<Card>], pile: List<Card>) {
 // The search skips a layout only if it has seen one with the same piles.
 pub proof fn fingerprints_tell_layouts_apart(key: [u8], a: Layout, b: Layout) {
   require is_fingerprint_of(key, a), is_fingerprint_of(key, b)
-  claim is_rearranged(a, b)
+  claim layout.is_rearranged(a, b)
 
   prove every pile in a.piles[..] + b.piles[..] {
     a.piles.count_of(pile) == b.piles.count_of(pile)

@@ -11,9 +11,7 @@ pub proof fn count_follows_pile(before: Layout, after: Layout, at: PileIndex, nu
 // Moving, flipping and warming keep every count, and a whole run takes two from each.
 proof fn turn_keeps_whole_runs(before: Layout, move: Move, after: Layout) {
   require is_legal(before, move), has_whole_runs(before)
-  require every at in 0..pile_count {
-    cards.is_a_turn_later(after_drifting(before, move, at), after.piles[at])
-  }
+  require is_after(before, move, after)
 
   claim has_whole_runs(after)
 
