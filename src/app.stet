@@ -30,8 +30,10 @@ pub type App {
   // fresh search each turn could lead the player around in a circle.
   plan: List<Move> = [],
 }
-  // A hint that claims a win is about the layout on the screen, and is never left over.
+  // What a hint says is true of the layout on the screen, and is never left over.
   claim if @notice is some(:hint(:win(moves))) { hint.wins(@game.layout, moves) }
+  claim if @notice is some(:hint(:no_win)) { hint.is_lost(@game.layout) }
+  claim if @notice is some(:hint(:unsure(move))) { layout.is_legal(@game.layout, move) }
 
   // What's in hand is always a run that's on its pile.
   claim if @held is some(held) {

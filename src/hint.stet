@@ -29,6 +29,11 @@ pub spec fn wins(start: Layout, moves: [Move]) -> Bool {
     and wins(start.after(first), moves[1..])
 }
 
+// Whether no moves at all, however many, win from here.
+pub spec fn is_lost(start: Layout) -> Bool {
+  every moves: List<Move> { not wins(start, moves) }
+}
+
 // Plays the moves by the game's own rules, to see whether they win.
 pub fn replays_to_win(start: Layout, moves: [Move]) -> Bool {
   claim result == wins(start, moves)
@@ -47,6 +52,7 @@ pub fn replays_to_win(start: Layout, moves: [Move]) -> Bool {
 
 pub fn look_ahead(start: Layout, budget: Size = usual_budget) -> Outlook {
   claim if result is :win(moves) { wins(start, moves) }
+  claim if result is :no_win { is_lost(start) }
   claim if result is :unsure(move) { layout.is_legal(start, move) }
 
   outlook = search(start, budget)
@@ -76,6 +82,7 @@ spec fn grows_from(start: Layout, nodes: [Node]) -> Bool {
 // A best-first search, so its wins are short but may not be the shortest.
 fn search(start: Layout, budget: Size) -> Outlook {
   claim if result is :win(moves) { wins(start, moves) }
+  claim if result is :no_win { is_lost(start) }
   claim if result is :unsure(move) { layout.is_legal(start, move) }
 
   if start.is_clear() { return :win([]) }
@@ -84,19 +91,42 @@ fn search(start: Layout, budget: Size) -> Outlook {
   waiting.push((0, 0), (a, b) => a < b)
 
   while waiting.pop((a, b) => a < b) is some((_, at)) {
-    invariant grows_from(start, nodes)
+    invariant grows_from(start, nodes) and none_is_clear(nodes) and are_fingerprints(seen, nodes)
+    invariant every i, node in nodes {
+      is_waiting(waiting.items(), i) or is_explored(nodes, node.layout)
+    }
 
     if at > 0 and nodes.size > budget { return :unsure(most_promising_move(nodes)) }
     (current, turns) = (nodes[at].layout, nodes[at].turns + 1)
-    for move in current.legal_moves() {
+    moves = current.legal_moves()
+    for tried, move in moves {
       invariant grows_from(start, nodes) and at < nodes.size and nodes[at].layout == current
+      invariant none_is_clear(nodes) and are_fingerprints(seen, nodes)
+      invariant every i, node in nodes {
+        i == at or is_waiting(waiting.items(), i) or is_explored(nodes, node.layout)
+      }
+
+      invariant every earlier in moves[..tried] { leads_to_a_node(nodes, current, earlier) }
 
       next = current.after(move)
-      if not seen.add(fingerprint(next)) { continue }
+      key = fingerprint(next)
+      prove if seen.has(key) { is_reached(nodes, next) } by {
+        seen_is_reached(seen, nodes, key, next)
+      }
+
+      if not seen.add(key) { continue }
+      spec before = nodes
       is_won = next.is_clear()
       waiting.push((untidiness(next) * 3 + turns, nodes.size), (a, b) => a < b)
       nodes.push(Node { layout: next, turns, origin: (at, move) })
+      proof adding_keeps_nodes(before, nodes)
       if is_won { return :win(moves_to(nodes, nodes.size - 1)) }
+    }
+  }
+
+  prove is_lost(start) by {
+    prove every moves: List<Move> { not wins(start, moves) } by {
+      no_node_wins(nodes, start, moves)
     }
   }
 

@@ -3,6 +3,7 @@ part of hint
 
 // Reads a fingerprint back, as far as each pile's bytes.
 spec fn is_fingerprint_of(key: [u8], current: Layout) -> Bool {
+  opaque
   is_permutation(key.parts(0), current.piles.map(pile => pile_bytes(pile)))
 }
 
@@ -65,7 +66,7 @@ proof fn bytes_keep_count(piles: [List<Card>], pile: List<Card>) {
 }
 
 // The search skips a layout only if it has seen one with the same piles.
-pub proof fn fingerprints_tell_layouts_apart(key: [u8], a: Layout, b: Layout) {
+proof fn fingerprints_tell_layouts_apart(key: [u8], a: Layout, b: Layout) {
   require is_fingerprint_of(key, a), is_fingerprint_of(key, b)
   claim layout.is_rearranged(a, b)
 
@@ -76,5 +77,113 @@ pub proof fn fingerprints_tell_layouts_apart(key: [u8], a: Layout, b: Layout) {
     bytes_keep_count(b.piles, pile)
     permutation_count_of(key.parts(0), a.piles.map(each => pile_bytes(each)), pile_bytes(pile))
     permutation_count_of(key.parts(0), b.piles.map(each => pile_bytes(each)), pile_bytes(pile))
+  }
+}
+
+spec fn none_is_clear(nodes: [Node]) -> Bool {
+  every node in nodes { not node.layout.is_clear() }
+}
+
+spec fn are_fingerprints(seen: Set<List<u8>>, nodes: [Node]) -> Bool {
+  every key in seen {
+    any node in nodes { is_fingerprint_of(key, node.layout) }
+  }
+}
+
+spec fn is_waiting(waiting: [(Int, Size)], at: Int) -> Bool {
+  any entry in waiting { entry.1 == at }
+}
+
+spec fn is_reached(nodes: [Node], current: Layout) -> Bool {
+  opaque
+  any node in nodes { layout.is_rearranged(current, node.layout) }
+}
+
+spec fn leads_to_a_node(nodes: [Node], current: Layout, move: Move) -> Bool {
+  opaque
+  layout.is_legal(current, move)
+    and current.after(move) returns _
+    and is_reached(nodes, current.after(move))
+}
+
+spec fn is_explored(nodes: [Node], current: Layout) -> Bool {
+  opaque
+  every move: Move {
+    if layout.is_legal(current, move) { leads_to_a_node(nodes, current, move) }
+  }
+}
+
+// If every move from a node leads to a node, and none is clear, no moves can ever reach a clear
+// layout.
+proof fn no_node_wins(nodes: [Node], current: Layout, moves: [Move]) {
+  require none_is_clear(nodes), every node in nodes { is_explored(nodes, node.layout) }
+  require is_reached(nodes, current)
+  claim not wins(current, moves)
+  decreases moves.size
+
+  if moves.first() is some(first)
+      and layout.is_legal(current, first)
+      and current.after(first) returns _ {
+    prove every node in nodes {
+      if layout.is_rearranged(current, node.layout) { is_reached(nodes, current.after(first)) }
+    } by {
+      move_stays_among_nodes(nodes, current, first, node.layout)
+    }
+
+    no_node_wins(nodes, current.after(first), moves[1..])
+  } else {
+    prove every node in nodes {
+      if layout.is_rearranged(current, node.layout) { not current.is_clear() }
+    } by {
+      permutation_has_same_items(current.piles, node.layout.piles)
+    }
+  }
+}
+
+proof fn move_stays_among_nodes(nodes: [Node], current: Layout, move: Move, alike: Layout) {
+  require layout.is_rearranged(current, alike), is_explored(nodes, alike)
+  require layout.is_legal(current, move), current.after(move) returns _
+  claim is_reached(nodes, current.after(move))
+
+  layout.legal_move_has_a_twin(current, move, alike)
+  prove every twin: Move {
+    if layout.are_twins(current, move, alike, twin) and layout.is_legal(alike, twin) {
+      is_reached(nodes, current.after(move))
+    }
+  } by {
+    prove leads_to_a_node(nodes, alike, twin)
+    layout.twins_end_alike(current, move, current.after(move), alike, twin, alike.after(twin))
+    prove every node in nodes {
+      if layout.is_rearranged(alike.after(twin), node.layout) {
+        layout.is_rearranged(current.after(move), node.layout)
+      }
+    } by {
+      permutation_transitive(current.after(move).piles, alike.after(twin).piles, node.layout.piles)
+    }
+  }
+}
+
+proof fn seen_is_reached(seen: Set<List<u8>>, nodes: [Node], key: List<u8>, current: Layout) {
+  require are_fingerprints(seen, nodes), seen.has(key), is_fingerprint_of(key, current)
+  claim is_reached(nodes, current)
+
+  prove every node in nodes {
+    if is_fingerprint_of(key, node.layout) { layout.is_rearranged(current, node.layout) }
+  } by {
+    fingerprints_tell_layouts_apart(key, current, node.layout)
+  }
+}
+
+proof fn adding_keeps_nodes(before: [Node], nodes: [Node]) {
+  require nodes.size == before.size + 1, before.is_prefix_of(nodes)
+  claim is_reached(nodes, nodes[before.size].layout)
+  claim every node in before {
+    every move: Move {
+      if leads_to_a_node(before, node.layout, move) { leads_to_a_node(nodes, node.layout, move) }
+    }
+  }
+
+  claim every node in before {
+    if is_explored(before, node.layout) { is_explored(nodes, node.layout) }
   }
 }
