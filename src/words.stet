@@ -11,6 +11,12 @@ pub fn progress(app: App) -> Text {
 
 // What came of the last key.
 pub fn notice(app: App) -> Text {
+  // The words are held to the layout itself, and not only to the outlook that they report.
+  claim if result.starts_with("Found a win") { not hint.is_lost(app.game.layout) }
+  claim if result.starts_with("There's no way to win") { hint.is_lost(app.game.layout) }
+  claim result.starts_with("Found a win") == (app.notice is some(:hint(:win(_))))
+  claim result.starts_with("There's no way to win") == (app.notice is some(:hint(:no_win)))
+
   match (app.notice else return "") {
     :empty_pile => "There's nothing there to pick up."
     :refused(move, reason) => refusal(app.game.layout, move, reason)
@@ -58,6 +64,11 @@ fn what_it_needs(current: Layout, move: Move) -> Text {
 
 // What the player can do now.
 pub fn prompt(app: App) -> Text {
+  spec shown = app.game.layout
+  claim result.starts_with("You're asleep") == shown.is_clear()
+  claim result.starts_with("You're stuck")
+    == (not shown.is_clear() and every move: Move { not layout.is_legal(shown, move) })
+
   match app.game.layout.status() {
     :asleep =>
       "You're asleep, after {app.game.turns_played().with_noun("turn", "turns")}. Good night."
