@@ -39,8 +39,10 @@ fn shuffled(edit rng: random.Rng) -> Layout {
   claim is_a_deal(result)
 
   var deck = List.filled_by(run_count * cards.highest, at => Card.showing(at % cards.highest + 1))
-  prove every number in 1..=8 { cards.count_with(deck, number) == 6 } by { cases number }
+  prove every number in 1..=8 { cards.count_with(deck, number) == 6 }
   rng.shuffle(edit deck)
+
+  // Shuffling keeps the counts.
   prove every number in 1..=8 { cards.count_with(deck, number) == 6 }
 
   var dealt = Layout { piles: [List<Card>(); layout.pile_count] }

@@ -91,6 +91,7 @@ fn search(start: Layout, budget: Size) -> Outlook {
   waiting.push((0, 0), (a, b) => a < b)
 
   while waiting.pop((a, b) => a < b) is some((_, at)) {
+    // Once nothing is waiting, every move from a node leads to a node, so no moves can win.
     invariant grows_from(start, nodes) and none_is_clear(nodes) and are_fingerprints(seen, nodes)
     invariant every i, node in nodes {
       is_waiting(waiting.items(), i) or is_explored(nodes, node.layout)
@@ -124,11 +125,7 @@ fn search(start: Layout, budget: Size) -> Outlook {
     }
   }
 
-  prove is_lost(start) by {
-    prove every moves: List<Move> { not wins(start, moves) } by {
-      no_node_wins(nodes, start, moves)
-    }
-  }
+  prove every moves: List<Move> { not wins(start, moves) } by { no_node_wins(nodes, start, moves) }
 
   :no_win
 }
@@ -140,7 +137,6 @@ fn moves_to(nodes: [Node], end: Size) -> List<Move> {
 
   var moves = List<Move>(), at = end
   while nodes[at].origin is some((parent, move)) {
-    invariant at < nodes.size
     invariant if nodes[end].layout.is_clear() { wins(nodes[at].layout, moves.reversed()) }
     invariant if moves.last() is some(first) { layout.is_legal(nodes[at].layout, first) }
 

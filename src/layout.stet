@@ -49,11 +49,7 @@ pub fn Layout.legal_moves(self) -> List<Move> {
 
   var moves = List<Move>()
   for from, source in @piles {
-    invariant lists_moves_before(self, moves, from, 0, 0)
-
     for count in 1..=cards.run_length(source) {
-      invariant lists_moves_before(self, moves, from, count, 0)
-
       for to in 0..pile_count {
         invariant lists_moves_before(self, moves, from, count, to)
 

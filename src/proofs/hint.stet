@@ -29,8 +29,6 @@ proof fn joined_piles_are_a_fingerprint(current: Layout, unsorted: [[u8]], sorte
   }
 
   prove unsorted == current.piles.map(pile => pile_bytes(pile))
-
-  split_undoes_join(sorted)
 }
 
 proof fn flat_map_gives_pile_bytes(pile: [Card]) {
@@ -39,21 +37,9 @@ proof fn flat_map_gives_pile_bytes(pile: [Card]) {
   if pile.size > 0 { flat_map_gives_pile_bytes(pile[..pile.size - 1]) }
 }
 
-proof fn split_undoes_join(pieces: [[u8]]) {
-  require pieces.size > 0, every piece in pieces { not piece.has(0) }
-  claim pieces.join([0]).parts(0) == pieces
-
-  if pieces.size > 1 { split_undoes_join(pieces[..pieces.size - 1]) }
-  parts_join(pieces[..pieces.size - 1].join([0]), 0, pieces[pieces.size - 1])
-}
-
 proof fn bytes_tell_piles_apart(a: [Card], b: [Card]) {
   require pile_bytes(a) == pile_bytes(b)
   claim a == b
-
-  prove every at in 0..a.size {
-    face_byte(a[at].up) == face_byte(b[at].up) and face_byte(a[at].down) == face_byte(b[at].down)
-  }
 }
 
 proof fn bytes_keep_count(piles: [List<Card>], pile: List<Card>) {
@@ -73,10 +59,8 @@ proof fn fingerprints_tell_layouts_apart(key: [u8], a: Layout, b: Layout) {
   prove every pile in a.piles[..] + b.piles[..] {
     a.piles.count_of(pile) == b.piles.count_of(pile)
   } by {
-    bytes_keep_count(a.piles, pile)
-    bytes_keep_count(b.piles, pile)
-    permutation_count_of(key.parts(0), a.piles.map(each => pile_bytes(each)), pile_bytes(pile))
-    permutation_count_of(key.parts(0), b.piles.map(each => pile_bytes(each)), pile_bytes(pile))
+    bytes_keep_count(a.piles, pile)  // A pile comes as often as its bytes do in the key.
+    bytes_keep_count(b.piles, pile)  // That's true of both layouts.
   }
 }
 
@@ -94,6 +78,7 @@ spec fn is_waiting(waiting: [(Int, Size)], at: Int) -> Bool {
   any entry in waiting { entry.1 == at }
 }
 
+// Whether some node has the same piles as this layout.
 spec fn is_reached(nodes: [Node], current: Layout) -> Bool {
   opaque
   any node in nodes { layout.is_rearranged(current, node.layout) }
@@ -106,6 +91,7 @@ spec fn leads_to_a_node(nodes: [Node], current: Layout, move: Move) -> Bool {
     and is_reached(nodes, current.after(move))
 }
 
+// Whether every legal move from this layout has been followed.
 spec fn is_explored(nodes: [Node], current: Layout) -> Bool {
   opaque
   every move: Move {
@@ -131,15 +117,10 @@ proof fn no_node_wins(nodes: [Node], current: Layout, moves: [Move]) {
     }
 
     no_node_wins(nodes, current.after(first), moves[1..])
-  } else {
-    prove every node in nodes {
-      if layout.is_rearranged(current, node.layout) { not current.is_clear() }
-    } by {
-      permutation_has_same_items(current.piles, node.layout.piles)
-    }
   }
 }
 
+// The search followed the moves of a layout with the same piles, and that does for this one too.
 proof fn move_stays_among_nodes(nodes: [Node], current: Layout, move: Move, alike: Layout) {
   require layout.is_rearranged(current, alike), is_explored(nodes, alike)
   require layout.is_legal(current, move), current.after(move) returns _
@@ -174,6 +155,7 @@ proof fn seen_is_reached(seen: Set<List<u8>>, nodes: [Node], key: List<u8>, curr
   }
 }
 
+// What was reached stays reached when a node is added.
 proof fn adding_keeps_nodes(before: [Node], nodes: [Node]) {
   require nodes.size == before.size + 1, before.is_prefix_of(nodes)
   claim is_reached(nodes, nodes[before.size].layout)

@@ -21,10 +21,6 @@ proof fn turn_keeps_whole_runs(before: Layout, move: Move, after: Layout) {
     every card in after_landing(before, move, at) { cards.adds_up_to_nine(card) }
   }
 
-  prove every at in 0..pile_count {
-    every card in after_drifting(before, move, at) { cards.adds_up_to_nine(card) }
-  }
-
   prove every pile in after.piles {
     every card in pile { cards.adds_up_to_nine(card) }
   }

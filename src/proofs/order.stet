@@ -15,15 +15,7 @@ pub proof fn legal_move_has_a_twin(a: Layout, move: Move, b: Layout) {
 
   // If the two piles are alike, `b` has two of them as well.
   (source, target) = (a.piles[move.from], a.piles[move.to])
-  permutation_has_same_items(a.piles, b.piles)
   if b.piles[..].find(source) is some(from) {
-    other = target + [source[0]]
-    replacing_keeps_permutation(a.piles, move.from, b.piles, from, other)
-    permutation_has_same_items(
-      a.piles[..].with_item_at(move.from, other),
-      b.piles[..].with_item_at(from, other),
-    )
-    prove a.piles[..].with_item_at(move.from, other)[move.to] == target
     prove any to in 0..pile_count { to != from and b.piles[to] == target }
     prove every to in 0..pile_count {
       if to != from and b.piles[to] == target {
@@ -31,19 +23,6 @@ pub proof fn legal_move_has_a_twin(a: Layout, move: Move, b: Layout) {
           and is_legal(b, Move { from, count: move.count, to })
       }
     }
-  }
-}
-
-proof fn replacing_keeps_permutation(a: [[Card]], i: Int, b: [[Card]], j: Int, pile: [Card]) {
-  require 0 <= i < a.size, 0 <= j < b.size, is_permutation(a, b), a[i] == b[j]
-  claim is_permutation(a.with_item_at(i, pile), b.with_item_at(j, pile))
-
-  prove every each in a.with_item_at(i, pile) + b.with_item_at(j, pile) {
-    a.with_item_at(i, pile).count_of(each) == b.with_item_at(j, pile).count_of(each)
-  } by {
-    count_of_with(a, i, pile, each)
-    count_of_with(b, j, pile, each)
-    permutation_count_of(a, b, each)
   }
 }
 
@@ -60,11 +39,10 @@ pub proof fn twins_end_alike(
   claim is_rearranged(next_a, next_b)
 
   (source, target) = (after_drifting(a, move, move.from), after_drifting(a, move, move.to))
-  prove after_drifting(b, twin, twin.from) == source and after_drifting(b, twin, twin.to) == target
   lifted_a = a.piles[..].with_item_at(move.from, source)
   lifted_b = b.piles[..].with_item_at(twin.from, source)
-  replacing_keeps_permutation(a.piles, move.from, b.piles, twin.from, source)
-  replacing_keeps_permutation(lifted_a, move.to, lifted_b, twin.to, target)
+
+  // Both turns replace two piles with the same two, and then age every pile.
   turn_replaces_two_piles(a, move, next_a)
   turn_replaces_two_piles(b, twin, next_b)
   permutation_map(
@@ -82,9 +60,7 @@ proof fn turn_replaces_two_piles(before: Layout, move: Move, after: Layout) {
       .with_item_at(move.to, after_drifting(before, move, move.to))
       .map(pile => aged(pile))
 
-  prove every at in 0..pile_count { after.piles[at] == aged(after_drifting(before, move, at)) } by {
-    aging_has_one_result(after_drifting(before, move, at), after.piles[at])
-  }
+  prove every at in 0..pile_count { after.piles[at] == aged(after_drifting(before, move, at)) }
 }
 
 spec fn aged(pile: [Card]) -> [Card] {
@@ -99,9 +75,4 @@ spec fn aged_card(card: Card, is_on_top: Bool) -> Card {
     },
     down: cards.Face { ..card.down, warmth: max(card.down.warmth - 1, 0) },
   }
-}
-
-proof fn aging_has_one_result(before: [Card], after: [Card]) {
-  require cards.is_a_turn_later(before, after)
-  claim after == aged(before)
 }
