@@ -35,6 +35,13 @@ pub type App {
   claim if @notice is some(:hint(:no_win)) { hint.is_lost(@game.layout) }
   claim if @notice is some(:hint(:unsure(move))) { layout.is_legal(@game.layout, move) }
 
+  // With a win, the cards of its first move are in hand, and the next hint will keep to it.
+  claim if @notice is some(:hint(:win(moves))) {
+    moves.first() is some(first)
+      and @held == Held { from: first.from, count: first.count }
+      and @plan == moves
+  }
+
   // What's in hand is always a run that's on its pile.
   claim if @held is some(held) {
     held.count >= 1 and cards.ends_in_run(@game.layout.piles[held.from], held.count)
@@ -131,6 +138,28 @@ pub fn App.ask_for_hint(edit self) {
   if outlook is :win(moves) { @plan = moves }
   @held = outlook.next_move().map(move => Held { from: move.from, count: move.count })
   @notice = :hint(outlook)
+}
+
+// Each hint that's followed leaves the rest of its moves, so the hints win in as many as the first
+// one said.
+pub proof fn hints_count_down(app: App, moves: List<Move>) {
+  require app.notice == :hint(:win(moves)), moves.size > 0
+
+  claim if followed_and_asked_again(app, moves[0]) returns next {
+    game.is_played(app.game, moves[0], next.game)
+      and if moves.size == 1 {
+        next.game.layout.is_clear()
+      } else {
+        next.notice is some(:hint(:win(rest))) and rest == moves[1..]
+      }
+  }
+}
+
+fn followed_and_asked_again(app: App, move: Move) -> App {
+  var changed = app
+  changed.choose(move.to)
+  changed.ask_for_hint()
+  changed
 }
 
 // Deals the next night. Undo can't bring a game back, so one that's under way has to be asked
