@@ -1,5 +1,4 @@
 // These tests run the real main on a fake terminal. Time is simulated, so waiting takes no time.
-import clock { FakeRandom }
 import sockets { FakeSignals }
 import system { FakeEnv, FakeLog, FakeStdin, FakeStdout }
 import unix { FakeTerminal }
@@ -21,6 +20,15 @@ test "q quits, and the terminal is put back" {
   Stdin.after(2s, "q")
   expect main() == 0 and Terminal.mode is :normal
   expect Stdout.out.contains("Cool Side")
+}
+
+test "q and Ctrl-C still work on the page of rules" {
+  run_as_written()
+  (key, exit_code) = each(("q", 0), ("\x03", 130))
+  Stdin.after(1s, "?")
+  Stdin.after(2s, key)
+  Stdin.after(3s, if key == "q" { "\x03" } else { "q" })  // This ends it the wrong way if need be.
+  expect main() == exit_code
 }
 
 test "Ctrl-C isn't a success" {
@@ -75,13 +83,14 @@ test "--night and n show the cards of the night in the title" {
   expect picture_on(shown) == picture_of(layout_of(piles), none)
 }
 
-test "a random night's number gives its cards again"
-    with Random = FakeRandom { seed: each(1, 2, 3) } {
+test "a random night can be any from 1 to 99,999, and has that night's cards" {
   run_as_written()
+  drawn = each(0, 41, 99_998)
+  Random.below.answer_next(drawn)
   shown = last_screen("")
-  (_, some(title)) = shown.text().cut_text("night ") else panic("it shows no night")
-  night = title.cut(' ').0.to_int() else panic("the night has no number")
-  expect picture_on(shown) == picture_of(deal.for_night(u32(night)), none)
+  expect shown.text().contains("night {drawn + 1} · turn 0")
+  expect picture_on(shown) == picture_of(deal.for_night(u32(drawn + 1)), none)
+  expect Random.below(99_999) called
 }
 
 test "a night that isn't a number in range is refused" {

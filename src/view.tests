@@ -140,6 +140,25 @@ test "a small window says what it needs" {
   expect press(edit app, "", each((75, 24), (80, 19))).contains("Needs 76x20.")
 }
 
+test "a larger window shows the whole screen, in its middle" {
+  (columns, rows, left, top) = each((77, 21, 0, 0), (80, 24, 2, 2), (200, 60, 62, 20))
+  var app = App.new(1, layout_of("1118 8765432 3 4 5 6 7*"))
+  var expected = Frame.new((columns, rows))
+  expected.put_frame(left, top, frame_after(edit app, "b"))
+  expect press(edit app, "", (columns, rows)) == expected.text()
+}
+
+test "the hints on the screen count down to sleep" {
+  var app = App.new(1, layout_of("5563 3186 8248 2645 7874 6228"))
+  (_, some(said)) = press(edit app, "h").cut_text("Found a win in ") else panic("it found no win")
+  promised = said.cut(' ').0.to_int() else panic("it gave no number")
+  for left in reverse 1..=promised {
+    hint = press(edit app, "h").lines()[16]
+    expect hint.starts_with("Found a win in {left} move")
+    expect press(edit app, hint.last_bytes(2)[..1]).contains("You're asleep") == (left == 1)
+  }
+}
+
 test "a hint picks up its run, and takes no turn" {
   shown = screen_after("8765 8765*", "h")
   expect shown.contains("Found a win in 1 move. Lay 4 cards from b on a.")
