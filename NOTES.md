@@ -16,7 +16,7 @@ SPEC.md is a short brief, so these were decided here. README.md gives the result
    hidden, and nothing is ever laid on a face that's too warm.
 4. Undo puts everything back exactly, including the warmth of every face.
 5. I'm told that I'm stuck only when no legal move remains.
-6. A hint claims a win only after finding one.
+6. A hint claims a win only after finding one, and says there's no way to win only if there's none.
 7. Every deal can be won.
 
 ## Other rules
@@ -29,4 +29,5 @@ SPEC.md is a short brief, so these were decided here. README.md gives the result
 - A game that can't be won isn't called stuck while a move remains. Only a hint tells you.
 - `n` has to be pressed twice once a turn has been played, unless you're asleep.
 - Nights run from 0 to 4,294,967,295, and then start again. A random one is from 1 to 99,999.
+- Keys still play while the window is too small to show the game.
 - Nothing is saved when you quit.

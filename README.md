@@ -34,17 +34,45 @@ It needs a terminal of at least 76 by 20.
 A hint says that it found a win, that there's no way to win, or that it gave up looking.
 
 ## What's proved
+**Turns**
 - A move is allowed exactly when the rules allow it, so nothing is laid on a face that's too warm.
   A refused move changes no card and takes no turn.
 - A turn does just what the rules say to every card. The run lands reversed and flipped, each card
   keeps its two numbers, each face warms or cools from its own warmth, and cards only leave as a
   whole run.
-- Undoing a move restores the game exactly, with the warmth of every face.
-- The game is judged stuck exactly when cards remain and no legal move does.
-- A hint that claims a win holds moves that win from the current layout, and every deal has such a
-  win. The search itself isn't proved: its moves are replayed and checked on every call.
+- However a deal is played and undone, the cards that remain are just those for some whole runs.
+- Undo takes back exactly one turn, and restores the warmth of every face.
+- Laying a run plays just the cards in hand. Picking up, holding more or fewer, putting back and
+  asking for a hint leave the game as it was.
+- The message says that you're stuck exactly when cards remain and no legal move does, and that
+  you're asleep exactly when none remain.
+
+**Hints**
+- A hint says that it found a win only if it holds moves that win from the current layout. If you
+  follow the hints, you win in that many moves. A win is also replayed on every call, as a check.
+- A hint says that there's no way to win only if no moves at all can win.
+- A hint that gave up still suggests a legal move.
+
+**Deals**
+- Every night deals 24 cold cards in six piles of four, with six each of 1 and 8, 2 and 7, 3 and 6,
+  and 4 and 5.
+- Every deal can be won, since a shuffle is kept only once the look-ahead has won it.
+- Play starts with the cards of the night that was asked for, or of the random one. A new deal has
+  the next night's number and cards.
+
+## Where the proofs stop
+They start at the player's actions, such as "undo" or "choose this pile", and end at the game's
+state and the first words of its messages. They're about calls that return, so they don't rule out
+a panic, or a search or a deal that never ends. Indexes, and that a card's two numbers differ, are
+checked at run time wherever the compiler can't prove them.
 
 ## What's only tested
-- That the search finds wins, and that it's right when it says there's none.
-- That a deal has the right 24 cards.
-- The keys, and that the screen shows the game and its messages faithfully.
+- That each key does its own action, once, and that `n` asks before it gives up a game. Whole games
+  are played by their keys against a model.
+- That the screen shows the game faithfully. After every key of those games, the title, the
+  messages and each face's number and warmth are compared with the model. Colors, the highlight and
+  other sizes of window have tests of their own.
+- The rest of each message, such as the number of moves and the piles that a hint names.
+- That the search finds wins, and doesn't just give up.
+- That a night keeps its deal from one version to the next, for a few nights.
+- Reading the command line, quitting, and putting the terminal back.
