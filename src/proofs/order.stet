@@ -13,9 +13,9 @@ pub proof fn legal_move_has_a_twin(a: Layout, move: Move, b: Layout) {
   require is_rearranged(a, b), is_legal(a, move)
   claim any twin: Move { are_twins(a, move, b, twin) and is_legal(b, twin) }
 
-  // If the two piles are alike, `b` has two of them as well.
   (source, target) = (a.piles[move.from], a.piles[move.to])
   if b.piles[..].find(source) is some(from) {
+    // Even if the two piles are alike, `b` has two of them as well.
     prove any to in 0..pile_count { to != from and b.piles[to] == target }
     prove every to in 0..pile_count {
       if to != from and b.piles[to] == target {
