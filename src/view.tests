@@ -140,6 +140,13 @@ test "a small window says what it needs" {
   expect press(edit app, "", each((75, 24), (80, 19))).contains("Needs 76x20.")
 }
 
+test "a game isn't given up while the window is too small to show the question" {
+  var app = App.new(1, layout_of("65 5"))
+  before = press(edit app, "ab")
+  _ = press(edit app, "nn", (60, 15))
+  expect press(edit app, "") == before
+}
+
 test "a larger window shows the whole screen, in its middle" {
   (columns, rows, left, top) = each((77, 21, 0, 0), (80, 24, 2, 2), (200, 60, 62, 20))
   var app = App.new(1, layout_of("1118 8765432 3 4 5 6 7*"))
