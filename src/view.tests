@@ -1,3 +1,4 @@
+import random
 import ./cards { Card, Face }
 import ./samples { layout_of }
 import ./screens { picture_of, picture_on }
@@ -5,10 +6,14 @@ import ./screens { picture_of, picture_on }
 const up = "\x1b[A"
 const down = "\x1b[B"
 
+fn frame_of(edit session: ui.Session, edit app: App) -> Frame {
+  session.render((edit provider) => with ui.View = edit provider { show(edit app) })
+}
+
 fn frame_after(edit app: App, keys: Str, size: (Int, Int) = (board.width, height)) -> Frame {
   var session = ui.Session.new(size)
   session.send_keys(keys, uses_alt: false)
-  session.render((edit provider) => with ui.View = edit provider { show(edit app) })
+  frame_of(edit session, edit app)
 }
 
 fn press(edit app: App, keys: Str, size: (Int, Int) = (board.width, height)) -> Text {
@@ -145,6 +150,35 @@ test "a game isn't given up while the window is too small to show the question" 
   before = press(edit app, "ab")
   _ = press(edit app, "nn", (60, 15))
   expect press(edit app, "") == before
+}
+
+// `expected` is played in a window that always fits, and gets just the keys that the player could
+// see. Every printable key is tried, so this covers keys that are added later.
+test "however the window is resized, a key counts exactly when the game is on the screen" {
+  var keys: List<Text> = [up, down, "\x1b", "\r"]
+  for byte in ' '..='~' {
+    if byte != 'q' { keys.push("{Char(u8(byte))}") }
+  }
+
+  sizes = [(76, 20), (75, 20), (76, 19), (120, 40), (200, 5), (1, 1), (0, 0)]
+  var rng = random.new(each(0..4)), session = ui.Session.new(sizes[0])
+  var app = App.new(1, layout_of("8765 13 8765 27 36 45")), expected = copy app
+  for _ in 0..300 {
+    session.resize(sizes[rng.below(sizes.size)])
+    is_shown = frame_of(edit session, edit app).text().contains("The Cool Side Patience")
+
+    // A pile's letter comes up more often, so that there are cards in hand and turns to undo.
+    key = if rng.below(2) == 0 {
+      "{board.letter(rng.below(7))}"
+    } else {
+      keys[rng.below(keys.size)]
+    }
+
+    session.send_keys(key, uses_alt: false)
+    _ = frame_of(edit session, edit app)
+    if is_shown { _ = press(edit expected, key) }
+    expect app == expected
+  }
 }
 
 test "a larger window shows the whole screen, in its middle" {
