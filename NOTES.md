@@ -29,5 +29,5 @@ SPEC.md is a short brief, so these were decided here. README.md gives the result
 - A game that can't be won isn't called stuck while a move remains. Only a hint tells you.
 - `n` has to be pressed twice once a turn has been played, unless you're asleep.
 - Nights run from 0 to 4,294,967,295, and then start again. A random one is from 1 to 99,999.
-- Keys still play while the window is too small to show the game.
+- While the window is too small to show the game, keys do nothing to it. You can still quit.
 - Nothing is saved when you quit.

@@ -31,6 +31,15 @@ test "q and Ctrl-C still work on the page of rules" {
   expect main() == exit_code
 }
 
+test "q and Ctrl-C still work in a window that's too small" {
+  run_as_written()
+  (Terminal.columns, Terminal.rows) = each((75, 20), (1, 1))
+  (key, exit_code) = each(("q", 0), ("\x03", 130))
+  Stdin.after(1s, key)
+  Stdin.after(2s, if key == "q" { "\x03" } else { "q" })  // This ends it the wrong way if need be.
+  expect main() == exit_code
+}
+
 test "Ctrl-C isn't a success" {
   run_as_written()
   Stdin.after(1s, "\x03")

@@ -11,15 +11,25 @@ const height = 2 + board.height + 2 + 2
 
 // This runs again after every key, so change the state only inside a handler.
 pub fn show(edit app: App) {
-  if app.is_reading_rules { close_rules_at_a_key(edit app) } else { handle_keys(edit app) }
+  ui.with_size((columns, rows) => {
+    if columns < board.width or rows < height { ask_for_room() } else { play(edit app) }
+  })
+
   if ui.is_pressed(:char('q')) { ui.quit() }
+}
+
+// This takes none of the game's keys, since the player couldn't see what they did.
+fn ask_for_room() {
   ui.canvas((edit frame) => {
-    if frame.columns < board.width or frame.rows < height {
-      frame.put(0, 0, "Needs {board.width}x{height}.", Style {})
-      frame.put(0, 1, "Enlarge the window, or q to quit.", Style {})
-    } else {
-      frame.put_frame((frame.columns - board.width) / 2, (frame.rows - height) / 2, screen(app))
-    }
+    frame.put(0, 0, "Needs {board.width}x{height}.", Style {})
+    frame.put(0, 1, "Enlarge the window, or q to quit.", Style {})
+  })
+}
+
+fn play(edit app: App) {
+  if app.is_reading_rules { close_rules_at_a_key(edit app) } else { handle_keys(edit app) }
+  ui.canvas((edit frame) => {
+    frame.put_frame((frame.columns - board.width) / 2, (frame.rows - height) / 2, screen(app))
   })
 }
 
