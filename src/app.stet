@@ -100,6 +100,16 @@ fn App.lay(edit self, move: Move) {
 
 // Holds one card more or one fewer, if that's still a run.
 pub fn App.change_count(edit self, step: Int) {
+  // So the player can reach every length of a run, and with it every legal move.
+  claim match old @held {
+    none => @held is none
+    some(held) => {
+      wanted = held.count + step
+      is_run = wanted >= 1 and cards.ends_in_run(@game.layout.piles[held.from], wanted)
+      @held == Held { from: held.from, count: if is_run { wanted } else { held.count } }
+    }
+  }
+
   held = @held else return
   count = held.count + step
   if 1 <= count <= cards.run_length(@game.layout.piles[held.from]) {
