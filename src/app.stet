@@ -51,6 +51,9 @@ pub type App {
   claim every method except [choose, lay, undo, ask_for_new_deal] { @game == old @game }
   claim every method except [ask_for_new_deal] { @night == old @night }
 
+  // Putting a hint's cards back, or holding others, doesn't forget its win.
+  claim every method except [choose, lay, ask_for_hint, ask_for_new_deal] { @plan == old @plan }
+
 pub fn App.new(night: Night, take dealt: Layout) -> App { App { night, game: Game.new(dealt) } }
 
 // Whether the game is at its start, with the cards of the night whose number it shows.
@@ -71,6 +74,16 @@ pub fn App.choose(edit self, pile: PileIndex) {
   claim match old @held {
     none => @held == if run > 0 { Held { from: pile, count: run } } else { none }
     some(held) => @held == if held.from != pile and @game == old @game { held } else { none }
+  }
+
+  // Playing the plan's next move leaves the rest of it, whoever picked the cards up.
+  spec planned = old @plan
+  claim if (old @held) is some(held)
+      and planned.first() == held.move_to(pile)
+      and layout.is_legal(old @game.layout, held.move_to(pile)) {
+    @plan == planned[1..]
+  } else {
+    @plan == planned
   }
 
   match @held {
@@ -137,6 +150,9 @@ pub fn App.undo(edit self) {
 // Looks ahead, and picks up the run that it suggests moving.
 pub fn App.ask_for_hint(edit self) {
   claim if @game.layout.status() is :awake { @notice is some(:hint(_)) } else { self == old self }
+  claim if @game.layout.status() is :awake and hint.wins(@game.layout, old @plan) {
+    @notice is some(:hint(:win(moves))) and moves == old @plan
+  }
 
   if @game.layout.status() is not :awake { return }
   outlook: Outlook = if hint.replays_to_win(@game.layout, @plan) {
