@@ -35,6 +35,11 @@ pub type App {
   claim if @notice is some(:hint(:no_win)) { hint.is_lost(@game.layout) }
   claim if @notice is some(:hint(:unsure(move))) { layout.is_legal(@game.layout, move) }
 
+  // A hint that gave up has picked up the cards that it suggests.
+  claim if @notice is some(:hint(:unsure(move))) {
+    @held == Held { from: move.from, count: move.count }
+  }
+
   // With a win, the cards of its first move are in hand, and the next hint will keep to it.
   claim if @notice is some(:hint(:win(moves))) {
     moves.first() is some(first)
