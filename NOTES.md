@@ -1,6 +1,16 @@
 # Notes
 
 ## Open questions
+These two are for the owner to decide.
+
+- **Should a hint that gave up still suggest a move?** It does, and the move can lose a game that
+  could be won. On night 2910, play `c` `e` and follow four hints: there was a win, and now there's
+  none. On night 608, after `a` `↓` `g` `g` `e` `d` `g`, the hints end up moving one run back and
+  forth forever. It's rare, since about one opening in 800 makes a hint give up. It could suggest
+  an undo instead, or look for a few seconds, where it now stops within about a third of one.
+- **Should `q` ask before it ends a game that's under way?** It quits at once and saves nothing,
+  though `n` asks, and `q` is next to `a` on most keyboards. A random night's number goes with it.
+
 SPEC.md is a short brief, so these were decided here. README.md gives the resulting rules.
 
 - **How does the layout get cleared?** A whole run from 8 down to 1 leaves it.

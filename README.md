@@ -37,6 +37,7 @@ A hint says that it found a win, that there's no way to win, or that it gave up 
 **Turns**
 - A move is allowed exactly when the rules allow it, so nothing is laid on a face that's too warm.
   A refused move changes no card and takes no turn.
+- Picking up takes a pile's whole run, and holding more or fewer reaches every length of it.
 - A turn does just what the rules say to every card. The run lands reversed and flipped, each card
   keeps its two numbers, each face warms or cools from its own warmth, and cards only leave as a
   whole run.
@@ -49,9 +50,11 @@ A hint says that it found a win, that there's no way to win, or that it gave up 
 
 **Hints**
 - A hint says that it found a win only if it holds moves that win from the current layout. If you
-  follow the hints, you win in that many moves. A win is also replayed on every call, as a check.
+  follow the hints, you win in that many moves, even if you put the cards back and pick them up
+  yourself. A win is also replayed on every call, as a check.
 - A hint says that there's no way to win only if no moves at all can win.
-- A hint that gave up still suggests a legal move.
+- A hint that gave up still suggests a legal move, and picks up its cards. That move is only a
+  guess, and it can lose a game that could have been won.
 
 **Deals**
 - Every night deals 24 cold cards in six piles of four, with six each of 1 and 8, 2 and 7, 3 and 6,
@@ -69,6 +72,7 @@ checked at run time wherever the compiler can't prove them.
 ## What's only tested
 - That each key does its own action, once, and that `n` asks before it gives up a game. Whole games
   are played by their keys against a model.
+- That keys leave the game alone while the window is too small to show it.
 - That the screen shows the game faithfully. After every key of those games, the title, the
   messages and each face's number and warmth are compared with the model. Colors, the highlight and
   other sizes of window have tests of their own.
