@@ -1,10 +1,12 @@
 import random
 import ./cards { Card, Face }
+import ./deal { Night }
 import ./samples { layout_of }
 import ./screens { picture_of, picture_on }
 
 const up = "\x1b[A"
 const down = "\x1b[B"
+const gave_up = "No win in sight, but there may be one. Undo, and ask again."
 
 fn frame_of(edit session: ui.Session, edit app: App) -> Frame {
   session.render((edit provider) => with ui.View = edit provider { show(edit app) })
@@ -25,6 +27,8 @@ fn screen_after(piles: Str, keys: Str) -> Text {
   var app = App.new(1, layout_of(piles))
   press(edit app, keys)
 }
+
+fn dealt(night: Night) -> App { App.new(night, deal.for_night(night)) }
 
 // The rows of one pile, from its letter down, with a bar between them.
 fn pile_on(shown: Str, pile: Int) -> Text {
@@ -215,6 +219,36 @@ test "a hint goes away when the layout or the held cards change" {
 test "a lost game isn't called stuck while a move remains" {
   shown = screen_after("5 5", "h")
   expect shown.contains("no way to win") and not shown.contains("stuck")
+}
+
+test "a hint that gave up names no move, puts any cards back and takes no turn" {
+  var app = dealt(2910)
+  before = press(edit app, "ce").lines()
+  shown = press(edit app, each("h", "ah")).lines()
+  expect shown[16] == gave_up and shown[17] == "Press a pile's letter to pick up its run."
+  expect app.held is none and shown[..16] == before[..16] and shown[0].contains("turn 1 ")
+}
+
+test "a hint finds a win one undo back, and gives up again if the turn is played again" {
+  var app = dealt(2910)
+  first = press(edit app, "ceh")
+  undone = press(edit app, "uh").lines()
+  expect undone[0].contains("turn 0 ")
+  expect undone[16] == "Found a win in 31 moves. Lay 1 card from a on c."
+  _ = press(edit app, "\x1b")
+  expect press(edit app, "ceh") == first and first.lines()[16] == gave_up
+}
+
+test "undoing when a hint gives up leads to sleep, and not around in a circle" {
+  var app = dealt(608)
+  expect press(edit app, "a{down}ggedgh").lines()[16] == gave_up
+  expect press(edit app, "uh").lines()[16] == "Found a win in 27 moves. Lay 1 card from b on e."
+  for _ in 0..27 {
+    hint = press(edit app, "h").lines()[16]
+    _ = press(edit app, hint.last_bytes(2)[..1])
+  }
+
+  expect press(edit app, "").lines()[17] == "You're asleep, after 29 turns. Good night."
 }
 
 test "there's no hint once the game has ended" {
