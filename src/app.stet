@@ -35,6 +35,9 @@ pub type App {
   claim if @notice is some(:hint(:no_win)) { hint.is_lost(@game.layout) }
   claim if @notice is some(:hint(:unsure(move))) { layout.is_legal(@game.layout, move) }
 
+  // A hint leaves cards in hand only if it has found a win.
+  claim if @notice is some(:hint(outlook)) and @held is not none { outlook is :win(_) }
+
   // A hint that gave up has picked up the cards that it suggests.
   claim if @notice is some(:hint(:unsure(move))) {
     @held == Held { from: move.from, count: move.count }

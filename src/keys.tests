@@ -85,9 +85,12 @@ fn Model.choose(edit self, pile: Int) {
   }
 }
 
-// A hint has to name a legal move and pick up its cards, unless there's no way to win.
+// A hint that found a win has to name a legal move and pick up its cards. Any other has to send the
+// player back, with empty hands.
 fn Model.read_hint(edit self, said: Str) {
-  if said.starts_with("There's no way to win") {
+  if not said.starts_with("Found a win") {
+    expect said == "There's no way to win from here. Undo, and ask again."
+      or said == "No win in sight, but there may be one. Undo, and ask again."
     (@held, @notice) = (none, said)
     return
   }
