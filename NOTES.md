@@ -1,13 +1,8 @@
 # Notes
 
 ## Open questions
-These two are for the owner to decide.
+This one is for the owner to decide.
 
-- **Should a hint that gave up still suggest a move?** It does, and the move can lose a game that
-  could be won. On night 2910, play `c` `e` and follow four hints: there was a win, and now there's
-  none. On night 608, after `a` `↓` `g` `g` `e` `d` `g`, the hints end up moving one run back and
-  forth forever. It's rare, since about one opening in 800 makes a hint give up. It could suggest
-  an undo instead, or look for a few seconds, where it now stops within about a third of one.
 - **Should `q` ask before it ends a game that's under way?** It quits at once and saves nothing,
   though `n` asks, and `q` is next to `a` on most keyboards. A random night's number goes with it.
 
@@ -28,6 +23,7 @@ SPEC.md is a short brief, so these were decided here. README.md gives the result
 5. I'm told that I'm stuck only when no legal move remains.
 6. A hint claims a win only after finding one, and says there's no way to win only if there's none.
 7. Every deal can be won.
+8. A hint names a move, or picks up cards, only as the first move of a win that it has found.
 
 ## Other rules
 - Picking up, putting back and asking for a hint take no turn, so nothing warms.
@@ -35,7 +31,8 @@ SPEC.md is a short brief, so these were decided here. README.md gives the result
 - A run can't be flipped where it lies. It has to go to another pile.
 - A refused run stays in hand, so that another pile can be tried.
 - Following the hints wins in as many moves as the first one said, which may not be the fewest.
-- A hint gives up after about 30,000 layouts, and then suggests a move without promising anything.
+- A hint gives up after about 30,000 layouts, and then says to undo and ask again. It puts back any
+  cards in hand and undoes nothing itself, so you may still play on.
 - A game that can't be won isn't called stuck while a move remains. Only a hint tells you.
 - `n` has to be pressed twice once a turn has been played, unless you're asleep.
 - Nights run from 0 to 4,294,967,295, and then start again. A random one is from 1 to 99,999.

@@ -26,12 +26,13 @@ It needs a terminal of at least 76 by 20.
 | `↑` `↓` | Holds more or fewer cards of the run |
 | `Esc` | Puts them back |
 | `u` | Undoes a turn, as far back as the deal |
-| `h` | Looks ahead, picks up the run to move and says where to lay it |
+| `h` | Looks ahead. If it finds a win, it picks up the run to move and says where to lay it |
 | `n` | Deals the next night |
 | `?` | Shows the rules |
 | `q` | Quits |
 
-A hint says that it found a win, that there's no way to win, or that it gave up looking.
+A hint says that it found a win, that there's no way to win, or that it gave up looking. Without
+a win it names no move, puts back any cards in hand, and tells you to undo and ask again.
 
 ## What's proved
 **Turns**
@@ -53,8 +54,8 @@ A hint says that it found a win, that there's no way to win, or that it gave up 
   follow the hints, you win in that many moves, even if you put the cards back and pick them up
   yourself. A win is also replayed on every call, as a check.
 - A hint says that there's no way to win only if no moves at all can win.
-- A hint that gave up still suggests a legal move, and picks up its cards. That move is only a
-  guess, and it can lose a game that could have been won.
+- A hint picks up cards only for the first move of a win that it has found. Any other hint leaves
+  your hands empty, and tells you to undo.
 
 **Deals**
 - Every night deals 24 cold cards in six piles of four, with six each of 1 and 8, 2 and 7, 3 and 6,

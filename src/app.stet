@@ -33,15 +33,9 @@ pub type App {
   // What a hint says is true of the layout on the screen, and is never left over.
   claim if @notice is some(:hint(:win(moves))) { hint.wins(@game.layout, moves) }
   claim if @notice is some(:hint(:no_win)) { hint.is_lost(@game.layout) }
-  claim if @notice is some(:hint(:unsure(move))) { layout.is_legal(@game.layout, move) }
 
   // A hint leaves cards in hand only if it has found a win.
   claim if @notice is some(:hint(outlook)) and @held is not none { outlook is :win(_) }
-
-  // A hint that gave up has picked up the cards that it suggests.
-  claim if @notice is some(:hint(:unsure(move))) {
-    @held == Held { from: move.from, count: move.count }
-  }
 
   // With a win, the cards of its first move are in hand, and the next hint will keep to it.
   claim if @notice is some(:hint(:win(moves))) {
@@ -155,7 +149,7 @@ pub fn App.undo(edit self) {
   @notice = if @game.undo() { :undone } else { :nothing_to_undo }
 }
 
-// Looks ahead, and picks up the run that it suggests moving.
+// Looks ahead. If it finds a win it picks up the first run to move, and otherwise holds nothing.
 pub fn App.ask_for_hint(edit self) {
   claim if @game.layout.status() is :awake { @notice is some(:hint(_)) } else { self == old self }
   claim if @game.layout.status() is :awake and hint.wins(@game.layout, old @plan) {

@@ -7,14 +7,10 @@ import ./layout { Layout, Move }
 pub type Outlook =
   | win(List<Move>)  // These moves clear the layout.
   | no_win           // Every layout that can be reached was tried.
-  | unsure(Move)     // The search gave up. This move starts toward the tidiest layout that it saw.
+  | unsure           // The search gave up, so it knows of no move that's safe.
 
 pub fn Outlook.next_move(self) -> Move? {
-  match self {
-    :win(moves) => moves.first()
-    :no_win => none
-    :unsure(move) => move
-  }
+  if self is :win(moves) { moves.first() } else { none }
 }
 
 // How many layouts a search may keep. It runs between two keys, so it has to be quick.
@@ -53,7 +49,6 @@ pub fn replays_to_win(start: Layout, moves: [Move]) -> Bool {
 pub fn look_ahead(start: Layout, budget: Size = usual_budget) -> Outlook {
   claim if result is :win(moves) { wins(start, moves) }
   claim if result is :no_win { is_lost(start) }
-  claim if result is :unsure(move) { layout.is_legal(start, move) }
 
   outlook = search(start, budget)
   if outlook is :win(moves) and not replays_to_win(start, moves) {
@@ -83,7 +78,6 @@ spec fn grows_from(start: Layout, nodes: [Node]) -> Bool {
 fn search(start: Layout, budget: Size) -> Outlook {
   claim if result is :win(moves) { wins(start, moves) }
   claim if result is :no_win { is_lost(start) }
-  claim if result is :unsure(move) { layout.is_legal(start, move) }
 
   if start.is_clear() { return :win([]) }
   var nodes: List<Node> = [Node { layout: start, turns: 0, origin: none }]
@@ -97,7 +91,7 @@ fn search(start: Layout, budget: Size) -> Outlook {
       is_waiting(waiting.items(), i) or is_explored(nodes, node.layout)
     }
 
-    if at > 0 and nodes.size > budget { return :unsure(most_promising_move(nodes)) }
+    if nodes.size > budget { return :unsure }
     (current, turns) = (nodes[at].layout, nodes[at].turns + 1)
     moves = current.legal_moves()
     for tried, move in moves {
@@ -133,26 +127,16 @@ fn search(start: Layout, budget: Size) -> Outlook {
 fn moves_to(nodes: [Node], end: Size) -> List<Move> {
   proved require end < nodes.size and grows_from(nodes[0].layout, nodes)
   claim if nodes[end].layout.is_clear() { wins(nodes[0].layout, result) }
-  claim if result.size > 0 { layout.is_legal(nodes[0].layout, result[0]) }
 
   var moves = List<Move>(), at = end
   while nodes[at].origin is some((parent, move)) {
     invariant if nodes[end].layout.is_clear() { wins(nodes[at].layout, moves.reversed()) }
-    invariant if moves.last() is some(first) { layout.is_legal(nodes[at].layout, first) }
 
     moves.push(move)
     at = parent
   }
 
   moves.reversed()
-}
-
-fn most_promising_move(nodes: [Node]) -> Move {
-  proved require nodes.size > 0 and grows_from(nodes[0].layout, nodes)
-  claim layout.is_legal(nodes[0].layout, result)
-
-  best = nodes[1..].find_min_by(node => untidiness(node.layout)) else panic("no move was tried")
-  moves_to(nodes, best + 1)[0]
 }
 
 // Guesses how far a layout is from clear. A card counts for more if it isn't where a whole run

@@ -15,9 +15,10 @@ test "there's no win when you're stuck, or when the cards can't make a run" {
   expect look_ahead(layout_of("5 5")) == :no_win
 }
 
-test "a search that gives up claims nothing, and offers a legal move" {
+test "a search that gives up claims nothing, and offers no move" {
   start = layout_of("1357 2468 8642 7531")
-  expect look_ahead(start, each(0, 1, 20)) is :unsure(move) and start.refusal(move) is none
+  outlook = look_ahead(start, each(0, 1, 20))
+  expect outlook == :unsure and outlook.next_move() is none
 }
 
 test "a replay refuses moves that stop short or break a rule" {

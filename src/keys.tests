@@ -146,8 +146,9 @@ test "after every key, the screen shows what the model says" {
     "3 7* 1 1 1 1 1",
     "3876543 28 8765* 8765 7 5",
     "1118 8765432",
+    "3 7* 7*",
   ]
-  for round in 0..30 {
+  for round in 0..36 {
     start = layout_of(starts[round % starts.size])
     var app = App.new(1, start), model = Model { layouts: [start] }
     var session = ui.Session.new((76, 20))

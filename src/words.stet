@@ -17,6 +17,9 @@ pub fn notice(app: App) -> Text {
   claim result.starts_with("Found a win") == (app.notice is some(:hint(:win(_))))
   claim result.starts_with("There's no way to win") == (app.notice is some(:hint(:no_win)))
 
+  // A hint that found no win sends the player back.
+  claim if app.notice is some(:hint(:no_win | :unsure)) { result.ends_with("Undo, and ask again.") }
+
   match (app.notice else return "") {
     :empty_pile => "There's nothing there to pick up."
     :refused(move, reason) => refusal(app.game.layout, move, reason)
@@ -29,11 +32,13 @@ pub fn notice(app: App) -> Text {
 }
 
 fn advice(outlook: Outlook) -> Text {
+  claim result.starts_with("There's no way to win") == (outlook is :no_win)
+
   match outlook {
     :win(moves) =>
       "Found a win in {moves.size.with_noun("move", "moves")}. Lay {describe(moves[0])}."
     :no_win => "There's no way to win from here. Undo, and ask again."
-    :unsure(move) => "No win in sight, but there may be one. Try {describe(move)}."
+    :unsure => "No win in sight, but there may be one. Undo, and ask again."
   }
 }
 
