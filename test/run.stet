@@ -3,17 +3,8 @@
 import exec
 import net
 import settings
-import tasks
 import extra/tui
-
-// Plays the program's output on `screen`, which is a terminal emulator, until that shows `text`
-// in a finished frame.
-fn wait_for(terminal: net.Conn, edit screen: tui.Pane, text: Str) {
-  while screen.is_updating() or not screen.frame(0).text().contains(text) {
-    output = tasks.limit_waits(10s, () => terminal.next()) catch _ { none }
-    _ = screen.push(output else panic("it didn't show {text}, but {screen.frame(0).text()}"))
-  }
-}
+import ./driver { wait_for }
 
 // Asks for a hint, and returns the letter of the pile that it says to lay on.
 fn hinted_pile(terminal: net.Conn, edit screen: tui.Pane) -> u8 {
@@ -27,15 +18,7 @@ fn hinted_pile(terminal: net.Conn, edit screen: tui.Pane) -> u8 {
 
 fn main() {
   program = settings.program("PROGRAM") else panic("PROGRAM isn't set")
-  options = exec.Start {
-    input: :terminal,
-    output: :terminal,
-    rows: 24,
-    columns: 80,
-    input_permit: exec.any_input(),
-  }
-
-  :started(child) = exec.start(program, options) else panic("it didn't start")
+  child = driver.start(program)
   terminal = Exec.stream(child, :input) else panic("it has no terminal")
   var screen = tui.Pane.new(80, 24, 0)
   wait_for(terminal, edit screen, "turn 0")
@@ -57,8 +40,5 @@ fn main() {
 
   wait_for(terminal, edit screen, "You're asleep")
   terminal.add("q".bytes)
-
-  // Read to the end, since it can't end while the terminal's buffer is full.
-  while tasks.limit_waits(10s, () => terminal.next()) is not none {}
-  if not exec.wait_for_end(child) is :exited(0) { panic("it didn't end cleanly") }
+  driver.wait_for_exit(child, terminal, 0)
 }
