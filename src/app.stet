@@ -29,6 +29,8 @@ pub type App {
   // What's left of the last win that a hint found. Hints keep to it while it still wins, since a
   // fresh search each turn could lead the player around in a circle.
   plan: List<Move> = [],
+  // What the last hint said, until a turn is played or undone.
+  answer: Outlook? = none,
 }
   // What a hint says is true of the layout on the screen, and is never left over.
   claim if @notice is some(:hint(:win(moves))) { hint.wins(@game.layout, moves) }
@@ -44,6 +46,9 @@ pub type App {
       and @plan == moves
   }
 
+  // An answer that's kept is the one that this layout would get afresh.
+  claim if @answer is some(kept) { kept == outlook_for(@game.layout, @plan) }
+
   // What's in hand is always a run that's on its pile.
   claim if @held is some(held) {
     held.count >= 1 and cards.ends_in_run(@game.layout.piles[held.from], held.count)
@@ -55,6 +60,11 @@ pub type App {
 
   // Putting a hint's cards back, or holding others, doesn't forget its win.
   claim every method except [choose, lay, ask_for_hint, ask_for_new_deal] { @plan == old @plan }
+
+  // Only a turn, an undo or a new deal forgets a hint's answer.
+  claim every method except [ask_for_hint] {
+    if @game == old @game and @night == old @night { @answer == old @answer }
+  }
 
 pub fn App.new(night: Night, take dealt: Layout) -> App { App { night, game: Game.new(dealt) } }
 
@@ -108,7 +118,7 @@ fn App.lay(edit self, move: Move) {
     return
   }
 
-  @held = none
+  (@held, @answer) = (none, none)
   if @plan.first() == move { _ = @plan.remove(0) }
   if @game.layout.card_count() < cards_before { @notice = :drifted_off }
 }
@@ -146,26 +156,33 @@ pub fn App.undo(edit self) {
   claim @held is none
 
   @held = none
-  @notice = if @game.undo() { :undone } else { :nothing_to_undo }
+  if @game.undo() { (@notice, @answer) = (:undone, none) } else { @notice = :nothing_to_undo }
 }
 
 // Looks ahead. If it finds a win it picks up the first run to move, and otherwise holds nothing.
 pub fn App.ask_for_hint(edit self) {
-  claim if @game.layout.status() is :awake { @notice is some(:hint(_)) } else { self == old self }
+  claim if @game.layout.status() is :awake {
+    @notice is some(:hint(said)) and @answer == said
+  } else {
+    self == old self
+  }
+
   claim if @game.layout.status() is :awake and hint.wins(@game.layout, old @plan) {
     @notice is some(:hint(:win(moves))) and moves == old @plan
   }
 
-  if @game.layout.status() is not :awake { return }
-  outlook: Outlook = if hint.replays_to_win(@game.layout, @plan) {
-    :win(@plan)
-  } else {
-    hint.look_ahead(@game.layout)
-  }
+  // Asking again gives the same answer, with no search to wait for.
+  claim if (old @answer) is not none { @answer == old @answer and hint.look_ahead never called }
 
+  if @game.layout.status() is not :awake { return }
+  outlook = outlook_for(@game.layout, @plan)
   if outlook is :win(moves) { @plan = moves }
   @held = outlook.next_move().map(move => Held { from: move.from, count: move.count })
-  @notice = :hint(outlook)
+  (@notice, @answer) = (:hint(outlook), outlook)
+}
+
+fn outlook_for(current: Layout, plan: [Move]) -> Outlook {
+  if hint.replays_to_win(current, plan) { :win(plan) } else { hint.look_ahead(current) }
 }
 
 // Each hint that's followed leaves the rest of its moves, so the hints win in as many as the first

@@ -211,6 +211,14 @@ test "a hint picks up its run, and takes no turn" {
   expect screen_after("8765 8765*", "ha").contains("You're asleep")
 }
 
+test "asking again gives the same answer, and picks up the same cards" {
+  var app = dealt(1)
+  first = press(edit app, "h")
+  expect first.lines()[16] == "Found a win in 27 moves. Lay 1 card from e on b."
+  _ = press(edit app, "\x1b")
+  expect press(edit app, "h") == first and first.contains("[e]") and first.contains("Holding 1 ")
+}
+
 test "a hint goes away when the layout or the held cards change" {
   expect not screen_after("8765 8765*", each("hc", "h{down}", "hu", "h\x1b"))
     .contains("Found a win")
