@@ -24,6 +24,7 @@ SPEC.md is a short brief, so these were decided here. README.md gives the result
 6. A hint claims a win only after finding one, and says there's no way to win only if there's none.
 7. Every deal can be won.
 8. A hint names a move, or picks up cards, only as the first move of a win that it has found.
+9. A hint's answer is never carried over to a layout that it isn't true of.
 
 ## Other rules
 - Picking up, putting back and asking for a hint take no turn, so nothing warms.
@@ -33,6 +34,8 @@ SPEC.md is a short brief, so these were decided here. README.md gives the result
 - Following the hints wins in as many moves as the first one said, which may not be the fewest.
 - A hint gives up after about 30,000 layouts, and then says to undo and ask again. It puts back any
   cards in hand and undoes nothing itself, so you may still play on.
+- Asking for a hint again gives the same answer with no wait, until a turn is played or undone or
+  there's a new deal. Picking up and putting back in between make no difference.
 - A game that can't be won isn't called stuck while a move remains. Only a hint tells you.
 - `n` has to be pressed twice once a turn has been played, unless you're asleep.
 - Nights run from 0 to 4,294,967,295, and then start again. A random one is from 1 to 99,999.

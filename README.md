@@ -56,6 +56,8 @@ a win it names no move, puts back any cards in hand, and tells you to undo and a
 - A hint says that there's no way to win only if no moves at all can win.
 - A hint picks up cards only for the first move of a win that it has found. Any other hint leaves
   your hands empty, and tells you to undo.
+- Asking again gives the same answer without searching, until a turn is played or undone or there's
+  a new deal. An answer that's kept is always the one that the current layout would get afresh.
 
 **Deals**
 - Every night deals 24 cold cards in six piles of four, with six each of 1 and 8, 2 and 7, 3 and 6,
@@ -79,5 +81,6 @@ checked at run time wherever the compiler can't prove them.
   other sizes of window have tests of their own.
 - The rest of each message, such as the number of moves and the piles that a hint names.
 - That the search finds wins, and doesn't just give up.
+- That holding down `h` takes about as long as one hint, in the built program.
 - That a night keeps its deal from one version to the next, for a few nights.
 - Reading the command line, quitting, and putting the terminal back.

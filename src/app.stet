@@ -46,8 +46,12 @@ pub type App {
       and @plan == moves
   }
 
-  // An answer that's kept is the one that this layout would get afresh.
+  // An answer that's kept is the one that this layout would get afresh, and so is true of it.
   claim if @answer is some(kept) { kept == outlook_for(@game.layout, @plan) }
+  claim if @answer is some(:no_win) { hint.is_lost(@game.layout) }
+  claim if @answer is some(kept) {
+    if hint.wins(@game.layout, @plan) { kept == :win(@plan) } else { kept is not :win(_) }
+  }
 
   // What's in hand is always a run that's on its pile.
   claim if @held is some(held) {
@@ -175,10 +179,11 @@ pub fn App.ask_for_hint(edit self) {
   claim if (old @answer) is not none { @answer == old @answer and hint.look_ahead never called }
 
   if @game.layout.status() is not :awake { return }
-  outlook = outlook_for(@game.layout, @plan)
+  outlook = @answer else outlook_for(@game.layout, @plan)
   if outlook is :win(moves) { @plan = moves }
   @held = outlook.next_move().map(move => Held { from: move.from, count: move.count })
-  (@notice, @answer) = (:hint(outlook), outlook)
+  @notice = :hint(outlook)
+  @answer = outlook
 }
 
 fn outlook_for(current: Layout, plan: [Move]) -> Outlook {
