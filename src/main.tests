@@ -53,9 +53,18 @@ test "the terminal is put back after SIGTERM" {
   expect Terminal.mode is :normal and Signals.exit_signal == :term
 }
 
-test "it says so if there's no terminal" {
-  Terminal.attached = false
-  expect main() == 1 and Log.lines.any(line => line.contains("can't use the terminal"))
+test "it plays only if both its input and its output are a terminal, and otherwise says so" {
+  run_as_written()
+  Terminal.attached = each(true, false)
+  (Terminal.has_piped_input, Terminal.has_piped_output) = (each(true, false), each(true, false))
+  Stdin.after(1s, "q")
+  if Terminal.attached and not Terminal.has_piped_input and not Terminal.has_piped_output {
+    expect main() == 0 and Log.lines.is_empty()
+  } else {
+    expect main() == 1 and Stdout.out.is_empty() and Terminal.mode is :normal
+    expect Log.lines
+      == ["coolside: can't use the terminal: there's no terminal to read keys from or to draw on"]
+  }
 }
 
 test "--night chooses the deal" {
