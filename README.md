@@ -7,7 +7,7 @@ over, and a card that's left on top grows too warm to lay anything on.
     tmp/main              # a random night
     tmp/main --night 1    # a night's number always gives the same deal
 
-It needs a terminal of at least 76 by 20.
+It needs a terminal of at least 76 by 20, as both its input and its output.
 
 ## Rules
 - There are 24 cards in seven piles, one of which starts empty. A card's two numbers add up to 9.
@@ -83,4 +83,5 @@ checked at run time wherever the compiler can't prove them.
 - That the search finds wins, and doesn't just give up.
 - That holding down `h` takes about as long as one hint, in the built program.
 - That a night keeps its deal from one version to the next, for a few nights.
-- Reading the command line, quitting, and putting the terminal back.
+- Reading the command line, refusing to start without a terminal, quitting, and putting the terminal
+  back.
