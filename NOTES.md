@@ -25,6 +25,9 @@ SPEC.md is a short brief, so these were decided here. README.md gives the result
 7. Every deal can be won.
 8. A hint names a move, or picks up cards, only as the first move of a win that it has found.
 9. A hint's answer is never carried over to a layout that it isn't true of.
+10. At the deal, a hint always finds a win. So if I do just what the hints say, undoing when they say
+    so or when I'm stuck, I always end up asleep.
+11. Every night keeps the cards that it has today.
 
 ## Other rules
 - Picking up, putting back and asking for a hint take no turn, so nothing warms.

@@ -58,6 +58,8 @@ a win it names no move, puts back any cards in hand, and tells you to undo and a
   your hands empty, and tells you to undo.
 - Asking again gives the same answer without searching, until a turn is played or undone or there's
   a new deal. An answer that's kept is always the one that the current layout would get afresh.
+- At the deal, a hint always finds a win, and undoing every turn always leads back to the deal. So
+  if you undo whenever a hint says to or you're stuck, you come to a win that you can follow.
 
 **Deals**
 - Every night deals 24 cold cards in six piles of four, with six each of 1 and 8, 2 and 7, 3 and 6,
@@ -80,7 +82,8 @@ checked at run time wherever the compiler can't prove them.
   messages and each face's number and warmth are compared with the model. Colors, the highlight and
   other sizes of window have tests of their own.
 - The rest of each message, such as the number of moves and the piles that a hint names.
-- That the search finds wins, and doesn't just give up.
+- That the search finds wins once play has left the deal, and doesn't just give up. Doing what the
+  hints say is also played out to sleep, from random openings.
 - That holding down `h` takes about as long as one hint, in the built program.
 - That a night keeps its deal from one version to the next, for a few nights.
 - Reading the command line, refusing to start without a terminal, quitting, and putting the terminal

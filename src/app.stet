@@ -47,10 +47,13 @@ pub type App {
   }
 
   // An answer that's kept is the one that this layout would get afresh, and so is true of it.
-  claim if @answer is some(kept) { kept == outlook_for(@game.layout, @plan) }
   claim if @answer is some(:no_win) { hint.is_lost(@game.layout) }
   claim if @answer is some(kept) {
-    if hint.wins(@game.layout, @plan) { kept == :win(@plan) } else { kept is not :win(_) }
+    if hint.wins(@game.layout, @plan) {
+      kept == :win(@plan)
+    } else {
+      kept == hint.look_ahead(@game.layout) and kept is not :win(_)
+    }
   }
 
   // What's in hand is always a run that's on its pile.
@@ -61,6 +64,11 @@ pub type App {
   // Nothing else changes a card or takes a turn, and that covers actions that are added later.
   claim every method except [choose, lay, undo, ask_for_new_deal] { @game == old @game }
   claim every method except [ask_for_new_deal] { @night == old @night }
+
+  // Undo can always go back to the deal.
+  claim every method {
+    if @night == old @night { game.first_layout(@game) == game.first_layout(old @game) }
+  }
 
   // Putting a hint's cards back, or holding others, doesn't forget its win.
   claim every method except [choose, lay, ask_for_hint, ask_for_new_deal] { @plan == old @plan }
@@ -175,6 +183,10 @@ pub fn App.ask_for_hint(edit self) {
     @notice is some(:hint(:win(moves))) and moves == old @plan
   }
 
+  claim if @game.layout.status() is :awake and hint.look_ahead(@game.layout) is :win(_) {
+    @notice is some(:hint(:win(_)))
+  }
+
   // Asking again gives the same answer, with no search to wait for.
   claim if (old @answer) is not none { @answer == old @answer and hint.look_ahead never called }
 
@@ -208,6 +220,19 @@ pub proof fn hints_count_down(app: App, moves: List<Move>) {
 fn followed_and_asked_again(app: App, move: Move) -> App {
   var changed = app
   changed.choose(move.to)
+  changed.ask_for_hint()
+  changed
+}
+
+// So a player who undoes whenever there's no win to follow comes to one, at the deal if not before.
+pub proof fn hint_wins_at_the_deal(app: App) {
+  require game.first_layout(app.game) == deal.for_night(app.night), app.game.past.size == 0
+
+  claim if asked(app) returns next { next.notice is some(:hint(:win(_))) }
+}
+
+fn asked(app: App) -> App {
+  var changed = app
   changed.ask_for_hint()
   changed
 }

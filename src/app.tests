@@ -1,3 +1,4 @@
+import random
 import ./samples { layout_of }
 
 // Asks for a hint, takes it, and returns how many moves it promised.
@@ -24,6 +25,51 @@ test "a hint looks again after an undo, or a move of your own" {
   app.choose(6)
   while app.game.layout.status() is :awake { _ = follow_hint(edit app) }
   expect app.game.layout.status() == :asleep
+}
+
+// Undoes while the player is stuck or a hint says to, and then follows the hints to their end.
+// Returns the reason for each undo.
+fn obey_hints(edit app: App) -> List<Text> {
+  var reasons = List<Text>()
+  loop {
+    app.ask_for_hint()
+    reasons.push(match app.notice {
+      some(:hint(:win(_))) => break
+      some(:hint(:no_win)) => "no win"
+      some(:hint(:unsure)) => "gave up"
+      else => app.game.layout.status().name
+    })
+
+    expect app.held is none and app.game.turns_played() > 0
+    app.undo()
+  }
+
+  while follow_hint(edit app) > 1 {}
+  reasons
+}
+
+test "after any opening, doing just what the hints say ends in sleep" {
+  var rng = random.new(1), reasons = Set<Text>()
+  for night in u32(1)..=20 {
+    var app = App.new(night, deal.for_night(night))
+    for _ in 0..rng.between(1, 30) {
+      moves = app.game.layout.legal_moves()
+      app.lay(rng.choice(moves) else break)
+    }
+
+    reasons.extend(obey_hints(edit app))
+    expect app.game.layout.status() == :asleep
+  }
+
+  expect reasons.has("stuck") and reasons.has("no win")
+}
+
+// Random openings seldom make a hint give up.
+test "doing what a hint that gave up says ends in sleep" {
+  var app = App.new(2910, deal.for_night(2910))
+  app.choose(2)
+  app.choose(4)
+  expect obey_hints(edit app) == ["gave up"] and app.game.layout.status() == :asleep
 }
 
 test "a new deal has the next night's cards, and the nights start again after the last" {

@@ -28,6 +28,9 @@ pub fn for_night(night: Night) -> Layout {
   claim is_a_deal(result)
   claim any moves: List<layout.Move> { hint.wins(result, moves) }
 
+  // A win isn't only there. The search that a hint makes will find it.
+  claim hint.look_ahead(result) is :win(_)
+
   var rng = random.new(night)
   loop {
     dealt = shuffled(edit rng)

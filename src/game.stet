@@ -5,7 +5,7 @@ import ./layout { Layout, Move, Refusal }
 // layouts instead.
 pub type Game { pub readonly layout: Layout, pub readonly past: List<Frozen<Layout>> = [] }
   // However it has been played and undone, a game that began with whole runs still has them.
-  claim if layout.has_whole_runs(if @past.size > 0 { @past[0].value } else { @layout }) {
+  claim if layout.has_whole_runs(first_layout(self)) {
     layout.has_whole_runs(@layout)
       and every earlier in @past { layout.has_whole_runs(earlier.value) }
   }
@@ -13,6 +13,11 @@ pub type Game { pub readonly layout: Layout, pub readonly past: List<Frozen<Layo
 pub fn Game.new(take dealt: Layout) -> Game { Game { layout: dealt } }
 
 pub fn Game.turns_played(self) -> Size { @past.size }
+
+// The layout that undoing every turn goes back to.
+pub spec fn first_layout(game: Game) -> Layout {
+  if game.past.size > 0 { game.past[0].value } else { game.layout }
+}
 
 // Whether `after` is `before` with this move played, and nothing else.
 pub spec fn is_played(before: Game, move: Move, after: Game) -> Bool {
