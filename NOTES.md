@@ -1,18 +1,7 @@
 # Notes
 
 ## Open questions
-This one is for the owner to decide.
-
-- **Should `q` ask before it ends a game that's under way?** It quits at once and saves nothing,
-  though `n` asks, and `q` is next to `a` on most keyboards. A random night's number goes with it.
-
-SPEC.md is a short brief, so these were decided here. README.md gives the resulting rules.
-
-- **How does the layout get cleared?** A whole run from 8 down to 1 leaves it.
-- **Which numbers share a card?** Two that add up to 9, so that a flipped run still descends. With
-  unrelated numbers, trial games were full of dead ends that a player couldn't see coming.
-- **Can a card that's too warm be moved?** Yes. The spec only says that nothing can be laid on it,
-  and flipping it is how you reach its cool side.
+None.
 
 ## Rules that must always hold
 1. Each card keeps the same two numbers, and no card is lost or doubled.
@@ -43,4 +32,4 @@ SPEC.md is a short brief, so these were decided here. README.md gives the result
 - `n` has to be pressed twice once a turn has been played, unless you're asleep.
 - Nights run from 0 to 4,294,967,295, and then start again. A random one is from 1 to 99,999.
 - While the window is too small to show the game, keys do nothing to it. You can still quit.
-- Nothing is saved when you quit.
+- `q` quits at once, without asking, and nothing is saved.
