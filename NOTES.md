@@ -17,6 +17,11 @@ None.
 10. At the deal, a hint always finds a win. So if I do just what the hints say, undoing when they say
     so or when I'm stuck, I always end up asleep.
 11. Every night keeps the cards that it has today.
+12. An unfinished night reopens exactly as I left it, with the warmth of every face, and undo still
+    leads back turn by turn to its deal.
+13. However the program stops, even if it's killed, the diary still opens, with all that I saw while
+    it was saving.
+14. A night's best is a game that I really won, and it never gets worse.
 
 ## Other rules
 - Picking up, putting back and asking for a hint take no turn, so nothing warms.
@@ -27,9 +32,25 @@ None.
 - A hint gives up after about 30,000 layouts, and then says to undo and ask again. It puts back any
   cards in hand and undoes nothing itself, so you may still play on.
 - Asking for a hint again gives the same answer with no wait, until a turn is played or undone or
-  there's a new deal. Picking up and putting back in between make no difference.
+  a night is opened. Picking up, putting back and reading the diary in between make no difference.
 - A game that can't be won isn't called stuck while a move remains. Only a hint tells you.
-- `n` has to be pressed twice once a turn has been played, unless you're asleep.
+- While nothing is being saved, `n` has to be pressed twice once a turn has been played, unless
+  you're asleep.
 - Nights run from 0 to 4,294,967,295, and then start again. A random one is from 1 to 99,999.
 - While the window is too small to show the game, keys do nothing to it. You can still quit.
-- `q` quits at once, without asking, and nothing is saved.
+- `q` quits at once, without asking.
+- The diary keeps the night that was last on the screen, and the game of every night on which a turn
+  was played, even if it was undone. Each turn, undo and change of night is saved before it's shown.
+- A night opens with empty hands and no hint, and says "Welcome back." if it's past turn 0. Opening
+  one that was left asleep puts its row back to turn 0, and keeps its best.
+- A best counts with or without hints. The page counts a night as slept if it has one.
+- On the page, the mark stops at the ends, and the game's keys do nothing. A typed number comes
+  before the mark. One above 4,294,967,295 is refused and cleared.
+- A missing or empty file is a new diary. Its folder is never made.
+- The diary is "damaged" if the file holds anything else, "in use" if another running copy has it,
+  and "out of reach" if it can't be read or written. That includes having no home folder, and a file
+  that's removed or swapped for another diary during play.
+- Once it can't save, it leaves the file alone for the rest of the run. Nights open at their deal,
+  even the one whose opening couldn't be saved. `l` repeats the reason, and leaves cards in hand.
+  However you quit, standard error names the file and the reason.
+- A diary that can't be opened gives nothing to go by, so without `--night` the night is random.
