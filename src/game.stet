@@ -2,8 +2,17 @@
 import ./layout { Layout, Move, Refusal }
 
 // Warmth stops at both ends of its range, so a turn can't be worked backward. Undo keeps whole
-// layouts instead.
-pub type Game { pub readonly layout: Layout, pub readonly past: List<Frozen<Layout>> = [] }
+// layouts instead. The moves that were played from them are enough to make the game again.
+pub type Game {
+  pub readonly layout: Layout,
+  pub readonly past: List<Frozen<Layout>> = [],
+  pub readonly moves: List<Move> = [],
+}
+  // Each layout came from the one before it, by a legal move.
+  claim @moves.size == @past.size and every turn in 0..@past.size {
+    leads_to(@past[turn].value, @moves[turn], layout_at(self, turn + 1))
+  }
+
   // However it has been played and undone, a game that began with whole runs still has them.
   claim if layout.has_whole_runs(first_layout(self)) {
     layout.has_whole_runs(@layout)
@@ -19,10 +28,20 @@ pub spec fn first_layout(game: Game) -> Layout {
   if game.past.size > 0 { game.past[0].value } else { game.layout }
 }
 
+// The layout as it was after this many turns.
+pub spec fn layout_at(game: Game, turn: Int) -> Layout {
+  if 0 <= turn < game.past.size { game.past[turn].value } else { game.layout }
+}
+
+spec fn leads_to(before: Layout, move: Move, after: Layout) -> Bool {
+  layout.is_legal(before, move) and before.after(move) returns _ and before.after(move) == after
+}
+
 // Whether `after` is `before` with this move played, and nothing else.
 pub spec fn is_played(before: Game, move: Move, after: Game) -> Bool {
   layout.is_legal(before.layout, move)
     and after.layout == before.layout.after(move)
+    and after.moves == before.moves + [move]
     and is_one_turn_back(after, before)
 }
 
@@ -32,6 +51,7 @@ pub spec fn is_one_turn_back(later: Game, earlier: Game) -> Bool {
   later.past.size == turns + 1
     and later.past[..turns] == earlier.past
     and later.past[turns].value == earlier.layout
+    and earlier.moves.is_prefix_of(later.moves)
 }
 
 // Plays the move, or returns why it isn't allowed.
@@ -42,6 +62,7 @@ pub fn Game.play(edit self, move: Move) -> Refusal? {
 
   if @layout.refusal(move) is some(refusal) { return refusal }
   @past.push(Frozen.of(@layout))
+  @moves.push(move)
   @layout = @layout.after(move)
   none
 }
@@ -52,6 +73,7 @@ pub fn Game.undo(edit self) -> Bool {
   claim if result { is_one_turn_back(old self, self) } else { self == old self }
 
   earlier = @past.pop() else return false
+  _ = @moves.pop()
   @layout = earlier.value
   true
 }
@@ -65,4 +87,16 @@ fn played_and_undone(game: Game, move: Move) -> Game {
   var changed = game
   if changed.play(move) is none { _ = changed.undo() }
   changed
+}
+
+// Plays these moves from the deal. Returns none if one of them isn't allowed.
+pub fn Game.replayed(take dealt: Layout, moves: [Move]) -> Game? {
+  claim if result is some(game) { first_layout(game) == old dealt and game.moves == moves }
+
+  var game = Game.new(dealt)
+  for move in moves {
+    if game.play(move) is not none { return none }
+  }
+
+  game
 }

@@ -17,6 +17,12 @@ test "a refused move takes no turn" {
   expect game == Game.new(layout_of("5 6"))
 }
 
+test "moves that the rules don't allow can't be replayed" {
+  (there, back) = (Move { from: 0, count: 1, to: 2 }, Move { from: 2, count: 1, to: 0 })
+  expect Game.replayed(layout_of("5 6"), [there, back])?.moves == [there, back]
+  expect Game.replayed(layout_of("5 6"), [there, there]) is none
+}
+
 // A model of the rules in README.md. Cards have identities here: card c has the faces 2c and
 // 2c + 1, whose numbers never move, and a pile lists the faces that point up.
 type Model { numbers: List<Int>, warmths: List<Int>, piles: List<List<Int>> }
@@ -104,6 +110,7 @@ test "random games with undo agree with the model" {
       allowed = tried.filter(move => model.after(move) is not none)
       expect Model.of(game.layout).picture() == model.picture()
       expect game.layout.legal_moves() == allowed
+      expect Game.replayed(start, game.moves) == game
       is_clear = model.piles.all(pile => pile.is_empty())
       expect (game.layout.status() == :asleep) == is_clear
       expect (game.layout.status() == :stuck) == (allowed.is_empty() and not is_clear)
