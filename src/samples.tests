@@ -1,6 +1,7 @@
-// Layouts for tests.
+// Layouts and games for tests.
 import ./cards { Card, Number }
-import ./layout { Layout }
+import ./game { Game }
+import ./layout { Layout, Move }
 
 // Reads piles such as "87 - 3*", each from the bottom up. A dash is an empty pile, and so are the
 // piles that are left out. A star makes the face before it too warm.
@@ -29,4 +30,15 @@ pub fn text_of(shown: Layout) -> Text {
 
 fn card_text(card: Card) -> Text {
   if card.up.warmth == cards.too_warm { "{card.up.number}*" } else { "{card.up.number}" }
+}
+
+// Plays moves such as "ab ca" on these piles. Each takes a pile's whole run to another pile.
+pub fn game_of(piles: Str, moves: Str) -> Game {
+  var game = Game.new(layout_of(piles))
+  for word in moves.words() {
+    (from, to) = (word[0] - 'a', word[1] - 'a')
+    expect game.play(Move { from, count: cards.run_length(game.layout.piles[from]), to }) is none
+  }
+
+  game
 }
