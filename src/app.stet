@@ -1,6 +1,7 @@
 // The state of the interface, and what the player can do to it. It knows nothing about the screen.
 import ./cards
 import ./deal { Night }
+import ./diary { Diary, Trouble }
 import ./game { Game }
 import ./hint { Outlook }
 import ./layout { Layout, Move, PileIndex, Refusal }
@@ -19,10 +20,15 @@ pub type Notice =
   | nothing_to_undo
   | hint(Outlook)
   | confirm_new_deal
+  | welcome_back
+  | not_saving(Trouble)
 
 pub type App {
   pub readonly night: Night,
   pub readonly game: Game,
+  pub readonly diary: Diary,
+  // Why nothing is being saved. The diary is then still written in, but it's never read.
+  pub readonly trouble: Trouble? = none,
   pub readonly held: Held? = none,
   pub readonly notice: Notice? = none,
   pub is_reading_rules: Bool = false,
@@ -61,28 +67,110 @@ pub type App {
     held.count >= 1 and cards.ends_in_run(@game.layout.piles[held.from], held.count)
   }
 
+  // The diary always has the night and the game that are on the screen.
+  claim diary.is_up_to_date(@diary, @night, @game)
+
+  // No night is forgotten, no best gets worse, and the other nights are left just as they were.
+  claim every method { diary.loses_nothing(old @diary, @diary) }
+  claim every method {
+    every other: Night {
+      other == @night or @diary.entries.get(other) == (old @diary).entries.get(other)
+    }
+  }
+
+  // A new best is the game that's on the screen, with no cards left.
+  claim every method {
+    @diary.best(@night) == (old @diary).best(@night)
+      or (@game.layout.is_clear() and @diary.best(@night) == @game.past.size)
+  }
+
+  // Once saving has stopped, it doesn't start again.
+  claim every method { (old @trouble) is none or @trouble is not none }
+
   // Nothing else changes a card or takes a turn, and that covers actions that are added later.
-  claim every method except [choose, lay, undo, ask_for_new_deal] { @game == old @game }
-  claim every method except [ask_for_new_deal] { @night == old @night }
+  claim every method except [choose, lay, undo, ask_for_new_deal, open, stop_saving] {
+    @game == old @game
+  }
+
+  claim every method except [ask_for_new_deal, open] { @night == old @night }
 
   // Undo can always go back to the deal.
-  claim every method {
+  claim every method except [open] {
     if @night == old @night { game.first_layout(@game) == game.first_layout(old @game) }
   }
 
   // Putting a hint's cards back, or holding others, doesn't forget its win.
-  claim every method except [choose, lay, ask_for_hint, ask_for_new_deal] { @plan == old @plan }
+  claim every method except [choose, lay, ask_for_hint, ask_for_new_deal, open] {
+    @plan == old @plan
+  }
 
-  // Only a turn, an undo or a new deal forgets a hint's answer.
-  claim every method except [ask_for_hint] {
+  // Only a turn, an undo or opening a night forgets a hint's answer.
+  claim every method except [ask_for_hint, open] {
     if @game == old @game and @night == old @night { @answer == old @answer }
   }
 
-pub fn App.new(night: Night, take dealt: Layout) -> App { App { night, game: Game.new(dealt) } }
+// Starts from this layout, with a new diary.
+pub fn App.new(night: Night, take dealt: Layout) -> App {
+  App.showing(night, Game.new(dealt), Diary.new(), none)
+}
 
-// Whether the game is at its start, with the cards of the night whose number it shows.
-pub spec fn is_freshly_dealt(app: App) -> Bool {
-  app.game.layout == deal.for_night(app.night) and app.game.past.size == 0 and app.held is none
+// Shows a night's game where it was left, or else at its deal.
+pub fn App.opened(night: Night, take kept: Diary, trouble: Trouble? = none) -> App {
+  claim is_opened(result, night, old kept, trouble)
+
+  dealt = deal.for_night(night)
+  moves = if trouble is none { kept.moves_to_resume(night) } else { List<Move>() }
+  resumed =
+    Game.replayed(dealt, moves) else return App.showing(night, Game.new(dealt), kept, :damaged)
+  App.showing(night, resumed, kept, trouble)
+}
+
+fn App.showing(night: Night, take shown: Game, take kept: Diary, trouble: Trouble?) -> App {
+  var noted = kept
+  noted.note(night, shown)
+  greeting: Notice? = if shown.turns_played() > 0 { :welcome_back } else { none }
+  notice = trouble.map(reason => Notice.not_saving(reason)) else greeting
+  App { night, game: shown, diary: noted, trouble, notice }
+}
+
+// Whether the game is this night's, with empty hands and the moves that the diary had for it. It's
+// at its deal if it's new, if it was left asleep or if nothing is being saved.
+pub spec fn is_opened(app: App, night: Night, kept: Diary, trouble: Trouble?) -> Bool {
+  app.night == night
+    and game.first_layout(app.game) == deal.for_night(night)
+    and app.held is none
+    and app.notice is not some(:hint(_))
+    and (trouble is none or app.trouble == trouble)
+    and if app.trouble is none and kept.entries.get(night) is some(left) and left.card_count != 0 {
+      app.game.moves == left.moves
+    } else {
+      app.game.past.size == 0
+    }
+}
+
+// Opens a night, which may be the one that's on the screen.
+fn App.open(edit self, night: Night) {
+  claim is_opened(self, night, old @diary, old @trouble)
+
+  was_saving = @trouble is none
+  self = App.opened(night, @diary, @trouble)
+  if not was_saving { @notice = none }
+}
+
+// Carries on without the diary, and says why.
+pub fn App.stop_saving(edit self, trouble: Trouble) {
+  claim @trouble == trouble and @notice == :not_saving(trouble)
+  claim if (old @notice) is some(:welcome_back) { @game.past.size == 0 } else { @game == old @game }
+
+  // Without a diary nights open at their deal, and so does one whose opening couldn't be saved.
+  if @notice is some(:welcome_back) {
+    var rewound = @game
+    while rewound.undo() {}
+    @diary.note(@night, rewound)
+    @game = rewound
+  }
+
+  (@trouble, @notice) = (trouble, :not_saving(trouble))
 }
 
 // Picks up this pile's run, or lays the held cards on it, or puts them back if they came from it.
@@ -130,6 +218,7 @@ fn App.lay(edit self, move: Move) {
     return
   }
 
+  @diary.note(@night, @game)
   (@held, @answer) = (none, none)
   if @plan.first() == move { _ = @plan.remove(0) }
   if @game.layout.card_count() < cards_before { @notice = :drifted_off }
@@ -168,7 +257,12 @@ pub fn App.undo(edit self) {
   claim @held is none
 
   @held = none
-  if @game.undo() { (@notice, @answer) = (:undone, none) } else { @notice = :nothing_to_undo }
+  if @game.undo() {
+    @diary.note(@night, @game)
+    (@notice, @answer) = (:undone, none)
+  } else {
+    @notice = :nothing_to_undo
+  }
 }
 
 // Looks ahead. If it finds a win it picks up the first run to move, and otherwise holds nothing.
@@ -237,23 +331,23 @@ fn asked(app: App) -> App {
   changed
 }
 
-// Deals the next night. Undo can't bring a game back, so one that's under way has to be asked
-// twice.
+// Opens the next night. If nothing is being saved, a game that's under way would be lost, so that
+// has to be asked twice.
 pub fn App.ask_for_new_deal(edit self) {
-  claim if old (@game.past.size == 0
+  claim if old (@trouble is none
+      or @game.past.size == 0
       or @game.layout.is_clear()
       or @notice is some(:confirm_new_deal)) {
-    @night == (old @night + 1) % (1 << 32) and is_freshly_dealt(self)
+    @night == (old @night + 1) % (1 << 32) and is_opened(self, @night, old @diary, old @trouble)
   } else {
     @night == old @night and @game == old @game and @notice is some(:confirm_new_deal)
   }
 
   is_under_way = @game.turns_played() > 0 and @game.layout.status() is not :asleep
-  if is_under_way and @notice != :confirm_new_deal {
+  if @trouble is not none and is_under_way and @notice != :confirm_new_deal {
     (@held, @notice) = (none, :confirm_new_deal)
     return
   }
 
-  night = @night +% 1
-  self = App.new(night, deal.for_night(night))
+  @open(@night +% 1)
 }

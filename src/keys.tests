@@ -23,6 +23,7 @@ type Model {
   held: Held? = none,
   notice: Text = "",  // How the message about the last key begins, if there is one.
   is_reading_rules: Bool = false,
+  is_saving: Bool,
 }
 
 fn Model.now(self) -> Layout { @layouts[@layouts.size - 1] }
@@ -37,8 +38,12 @@ fn Model.press(edit self, key: Str, shown: Frame) {
       (@held, @notice) = (none, if @layouts.size > 1 { "You roll" } else { "There's nothing to" })
       if @layouts.size > 1 { _ = @layouts.pop() }
     }
-    "n" => if @layouts.size == 1 or @now().is_clear() or @notice == asks_again {
-      self = Model { night: @night + 1, layouts: [deal.for_night(@night + 1)] }
+    "n" => if @is_saving or @layouts.size == 1 or @now().is_clear() or @notice == asks_again {
+      self = Model {
+        night: @night + 1,
+        layouts: [deal.for_night(@night + 1)],
+        is_saving: @is_saving,
+      }
     } else {
       (@held, @notice) = (none, asks_again)
     }
@@ -116,7 +121,10 @@ fn Model.prompt(self) -> Text {
 fn Model.check(self, shown: Frame) {
   (lines, now) = (shown.text().lines(), @now())
   card_count = now.piles.flat_map(pile => pile).size
-  expect lines[0].ends_with(" night {@night} · turn {@layouts.size - 1} · {card_count} cards")
+  ending = if @is_saving { "" } else { " · not saved" }
+  expect lines[0].ends_with(
+    " night {@night} · turn {@layouts.size - 1} · {card_count} cards{ending}"
+  )
   expect lines[2].starts_with("Clear the bed") == @is_reading_rules
   if @is_reading_rules { return }
 
@@ -148,9 +156,14 @@ test "after every key, the screen shows what the model says" {
     "1118 8765432",
     "3 7* 7*",
   ]
-  for round in 0..36 {
+  for round in 0..48 {
     start = layout_of(starts[round % starts.size])
-    var app = App.new(1, start), model = Model { layouts: [start] }
+    var app = App.new(1, start), model = Model { layouts: [start], is_saving: round >= 36 }
+    if not model.is_saving {
+      app.stop_saving(:damaged)
+      model.notice = "The diary is damaged"
+    }
+
     var session = ui.Session.new((76, 20))
     for _ in 0..40 {
       key = model.next_key(edit rng)

@@ -8,6 +8,7 @@ import terminal
 import extra/term_ui as ui
 import ./app { App }
 import ./deal
+import ./diary { Diary }
 import ./view
 
 // A patience with two-faced pillow cards, for someone who can't sleep.
@@ -43,14 +44,15 @@ fn run_on_screen(edit app: App) -> ui.Ending {
 fn main() -> u8 {
   // Play starts with the cards of the night that was asked for, or else of a random one.
   claim before run_on_screen(start) {
-    app.is_freshly_dealt(start) and any cli.read<Options>(_, _, _, _, _) returned asked {
-      if asked.night is some(night) { start.night == night } else { 1 <= start.night <= 99_999 }
-    }
+    app.is_opened(start, start.night, Diary.new(), none)
+      and any cli.read<Options>(_, _, _, _, _) returned asked {
+        if asked.night is some(night) { start.night == night } else { 1 <= start.night <= 99_999 }
+      }
   }
 
   options = cli.read<Options>("coolside") catch e { return cli.report(e) }
   night = options.night else u32(1 + Random.below(random_nights))
-  var app = App.new(night, deal.for_night(night))
+  var app = App.opened(night, Diary.new())
   ending = run_on_screen(edit app) catch e {
     return io.report(1, "coolside: can't use the terminal: {e}")
   }

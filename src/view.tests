@@ -264,11 +264,33 @@ test "there's no hint once the game has ended" {
   expect screen_after(piles, "h") == screen_after(piles, "")
 }
 
+// Like `screen_after`, while nothing is being saved.
+fn unsaved_screen_after(piles: Str, keys: Str) -> Text {
+  var app = App.new(1, layout_of(piles))
+  app.stop_saving(:in_use)
+  press(edit app, keys)
+}
+
 test "a new deal asks first if a game would be lost" {
-  expect screen_after("65 5", "abn").contains("Press n again")
-  expect screen_after("65 5", "abn\x1bn").contains("night 1 · turn 1")
-  expect screen_after("65 5", each("n", "abnn")).contains("night 2 · turn 0 · 24 cards")
-  expect screen_after("8765 8765", "abn").contains("night 2 · turn 0 · 24 cards")
+  expect unsaved_screen_after("65 5", "abn").contains("Press n again")
+  expect unsaved_screen_after("65 5", "abn\x1bn").contains("night 1 · turn 1")
+  expect unsaved_screen_after("65 5", each("n", "abnn")).contains("night 2 · turn 0 · 24 cards")
+  expect unsaved_screen_after("8765 8765", "abn").contains("night 2 · turn 0 · 24 cards")
+}
+
+test "a new deal doesn't ask while the diary is being saved" {
+  expect screen_after("65 5", "abn").lines()[0].ends_with("night 2 · turn 0 · 24 cards")
+}
+
+test "when nothing is being saved, it says why once, and the title goes on saying so" {
+  var app = dealt(4_294_967_295)
+  app.stop_saving(:out_of_reach)
+  shown = press(edit app, "").lines()
+  expect shown[0].words().list().join(" ")
+    == "The Cool Side Patience night 4294967295 · turn 0 · 24 cards · not saved"
+  expect shown[16] == "The diary is out of reach, so nothing is being saved."
+  next = press(edit app, "n").lines()
+  expect next[0].ends_with("night 0 · turn 0 · 24 cards · not saved") and next[16].is_blank()
 }
 
 test "the rules fit, and the key that closes them does nothing else" {

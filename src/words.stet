@@ -2,11 +2,21 @@
 import ./app { App }
 import ./board { letter }
 import ./cards
+import ./diary { Trouble }
 import ./hint { Outlook }
 import ./layout { Layout, Move, Refusal }
 
 pub fn progress(app: App) -> Text {
-  "night {app.night} · turn {app.game.turns_played()} · {app.game.layout.card_count()} cards"
+  shown = standing(app.night, app.game.turns_played(), app.game.layout.card_count())
+  if app.trouble is none { shown } else { "{shown} · not saved" }
+}
+
+fn standing(night: Int, turn: Int, card_count: Int) -> Text {
+  "night {night} · turn {turn} · {card_count} cards"
+}
+
+pub fn not_saving(trouble: Trouble) -> Text {
+  "The diary is {trouble.reason}, so nothing is being saved."
 }
 
 // What came of the last key.
@@ -28,6 +38,8 @@ pub fn notice(app: App) -> Text {
     :nothing_to_undo => "There's nothing to undo."
     :hint(outlook) => advice(outlook)
     :confirm_new_deal => "Press n again to give up this deal, or Esc to keep it."
+    :welcome_back => "Welcome back."
+    :not_saving(trouble) => not_saving(trouble)
   }
 }
 
