@@ -1,4 +1,5 @@
 // What's remembered of each night. It knows nothing about the file that it's kept in.
+import bytes { Bytes }
 import ./deal { Night }
 import ./game { Game }
 import ./layout { Move }
@@ -23,6 +24,8 @@ pub type Diary {
   pub readonly last_night: Night? = none,
   pub readonly entries: Map<Night, Entry> = Map(),
 }
+
+pub Diary is Bytes { is_saved = true }
 
 pub fn Diary.new() -> Diary { Diary {} }
 

@@ -1,0 +1,109 @@
+// The file that the diary is kept in.
+//
+// A run holds a lock on the file itself, to keep other runs out. `io.save` would put a new file at
+// that name, with no lock on it, so the file is written in place. To make that safe, a save first
+// adds a spare copy past the end, and cuts it off once the copy at the front is whole again.
+import bytes
+import crc
+import io
+import ./diary { Diary, Trouble }
+
+// A copy is this signature, the size and the checksum of the diary's bytes, and then those bytes.
+const signature = "coolside diary\n"
+
+// A spare copy starts on a block of its own, so that a torn write can't harm both copies.
+const block_size = 4096
+
+// Returns what the file should hold.
+pub fn contents_for(kept: Diary) -> List<u8> {
+  body = bytes.encode(kept)
+  concat([signature, u32(body.size).be_bytes(), crc.crc32(0, body).be_bytes(), body])
+}
+
+// Reads the copy that these bytes start with, if it's whole.
+fn whole_copy(contents: [u8]) -> Diary? {
+  rest = try contents.strip_prefix(signature)
+  (size, checksum) = (try rest.be32(0), try rest.be32(4))
+  body = try rest.slice(8, 8 + Int(size))
+  if crc.crc32(0, body) == checksum { bytes.try_decode<Diary>(body) } else { none }
+}
+
+// Returns the first whole copy, or none if the file is damaged.
+fn diary_in(contents: [u8]) -> Diary? {
+  for at in 0..contents.size by block_size {
+    if whole_copy(contents[at..]) is some(found) { return found }
+  }
+
+  none
+}
+
+// Other runs are kept out until this is released or dropped, or the program is killed.
+pub type DiaryFile { path: Path, locked: io.File }
+
+// Returns the file, with the diary and the bytes that it holds. It's created if it's missing.
+pub fn open(path: Path) -> (DiaryFile, Diary, List<u8>) fails Trouble {
+  {
+    if io.stat(path) is some(found) and found.kind is not :file { fail Trouble.out_of_reach }
+    var locked = lock(path)
+
+    // An empty file has no copy to fall back on, so the first one isn't written in place.
+    if locked.size() == 0 {
+      io.save(path, contents_for(Diary.new()))
+      locked = lock(path)
+    }
+
+    contents = read_contents(locked)
+    kept = diary_in(contents) else fail Trouble.damaged
+    (DiaryFile { path, locked }, kept, contents)
+  } catch io.Error(_) {
+    fail Trouble.out_of_reach
+  }
+}
+
+fn lock(path: Path) -> io.File {
+  file = io.open_to_write(path)
+  file.lock(0s) catch io.Error { reason: :busy, .. } { fail Trouble.in_use }
+
+  // Another run may have just put a new diary in this one's place.
+  if not (io.stat(path) is some(named) and named.is_same_file(file.stat())) { fail Trouble.in_use }
+  file
+}
+
+// Some other file may be huge, or have a diary inside it, so its first bytes decide.
+fn read_contents(file: io.File) -> List<u8> {
+  if file.read_exact(0, signature.size) != signature.bytes { fail Trouble.damaged }
+  file.read_all()
+}
+
+// Replaces the contents, unless something else has changed them since they were `before`. Wherever
+// this stops, the file holds either the old diary or the new one.
+pub fn DiaryFile.save(self, before: [u8], after: [u8]) fails Trouble {
+  {
+    // Opening it again shows whether it still has its name, and may still be written.
+    file = io.open_to_write(@path, create: false)
+    found = read_contents(file)
+    if found != before or not file.stat().is_same_file(@locked.stat()) {
+      fail if diary_in(found) is none { Trouble.damaged } else { Trouble.out_of_reach }
+    }
+
+    write(file, max(before.size, after.size).round_up(block_size), after) catch e {
+      @locked.resize(before.size)  // After a failed sync, `file` can't do this.
+      fail e
+    }
+
+    write(file, 0, after)
+    file.resize(after.size)
+  } catch io.Error(_) {
+    fail Trouble.out_of_reach
+  }
+}
+
+fn write(file: io.File, at: Size, contents: [u8]) {
+  file.write_at(at, contents)
+  file.sync()
+}
+
+// Lets another run have the diary.
+pub fn DiaryFile.release(self) {
+  @locked.unlock() catch _ {}  // The lock then lasts until this run ends.
+}

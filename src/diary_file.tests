@@ -1,0 +1,149 @@
+import system { FakeDisk }
+import ./samples { game_of }
+
+with Fs, Disk, FileInfo, FileControl = FakeDisk.new()
+
+// A diary of 400 nights takes several blocks.
+fn diary_of(night_count: Int) -> Diary {
+  var made = Diary.new()
+  played = game_of("8765 8765", "ac ca ab")
+  for night in 0..night_count { made.note(u32(night), played) }
+  made
+}
+
+fn save_diary(kept: Diary) {
+  (file, _, contents) = open("diary")
+  file.save(contents, contents_for(kept))
+}
+
+fn saved_diary() -> Diary { open("diary").1 }
+
+test "a missing or empty file is a new diary" {
+  if each(true, false) { Fs.files["diary"] = [] }
+  expect saved_diary() == Diary.new()
+}
+
+test "a diary reads back in order, as it grows and shrinks, and is just one file" {
+  for night_count in [1, 400, 401, 2, 0] {
+    var kept = diary_of(night_count)
+    kept.note(1, game_of("8765 8765", ""))
+    save_diary(kept)
+    expect saved_diary() == kept and saved_diary().entries.keys() == kept.entries.keys()
+    expect Fs.files.keys() == ["diary"] and Fs.files.get("diary") == contents_for(kept)
+  }
+}
+
+fn expect_damaged(contents: [u8]) {
+  Fs.files["diary"] = copy contents
+  expect open("diary") fails :damaged
+  expect Fs.files.get("diary") == contents
+}
+
+test "a diary that's cut short, or has any byte changed, is damaged and left alone" {
+  whole = contents_for(diary_of(2))
+  for at in 0..whole.size {
+    if at > 0 { expect_damaged(whole[..at]) }
+    var changed = copy whole
+    changed[at] ^= 1
+    expect_damaged(changed)
+  }
+}
+
+test "a file isn't a diary just because there's one inside it" {
+  expect_damaged(List.filled(block_size, u8('x')) + contents_for(diary_of(2)))
+}
+
+test "only one run has the diary, however often it saves, until it lets go" {
+  (file, _, contents) = open("diary")
+  expect open("diary") fails :in_use
+  file.save(contents, contents_for(diary_of(1)))
+  file.save(contents_for(diary_of(1)), contents_for(diary_of(2)))
+  expect open("diary") fails :in_use
+  file.release()
+  expect saved_diary() == diary_of(2)
+}
+
+test "a missing folder, a folder, a device and a forbidden file are out of reach" {
+  Fs.files["folder/diary"] = []
+  Fs.denied = ["folder/diary"]
+  paths: List<Path> = ["nowhere/diary", "folder", "/dev/null", "folder/diary"]
+  for path in paths { expect open(path) fails :out_of_reach }
+  expect Fs.files.keys() == ["folder/diary"]
+}
+
+test "a file that something else has changed is left as it is" {
+  save_diary(diary_of(1))
+  (file, _, contents) = open("diary")
+  trouble = match each("written over", "cut", "restored", "replaced", "removed") {
+    "written over" => {
+      io.open_to_write("diary").write_at(0, "hello")
+      Trouble.damaged
+    }
+    "cut" => {
+      io.open_to_write("diary").resize(30)
+      :damaged
+    }
+    "restored" => {
+      io.open_to_write("diary").write_at(0, contents_for(diary_of(5)))
+      :out_of_reach
+    }
+    "replaced" => {
+      io.save("diary", contents)  // The bytes are the same, but another run could lock this one.
+      :out_of_reach
+    }
+    else => {
+      io.remove("diary")
+      :out_of_reach
+    }
+  }
+
+  files = copy Fs.files
+  expect file.save(contents, contents_for(diary_of(2))) fails trouble
+  expect Fs.files == files
+}
+
+test "a full disk leaves the file as it was" {
+  Fs.files["diary"] = each(List<u8>(), contents_for(diary_of(1)))
+  files = copy Fs.files
+  Fs.free_bytes = 10
+  expect save_diary(diary_of(2)) fails :out_of_reach
+  expect Fs.files == files
+}
+
+// Saves in a run that's stopped at the given change to the disk, or just after the save if that has
+// fewer. Returns whether the save returned.
+fn stopped_save(kept: Diary, how: Str, change: Int, seed: Int) -> Bool {
+  if how == "power cut" { Disk.power_loss_after = change } else { Fs.failing_changes = [change] }
+  var has_saved = true
+  save_diary(kept) catch :out_of_reach { has_saved = false }
+  Fs.failing_changes = []
+  if how == "power cut" { Disk.restart(seed) }
+  has_saved
+}
+
+test "wherever a save stops, the diary is the old one or the new one" {
+  set_time_limit(120s)
+  (before, after) = each((0, 1), (1, 2), (1, 400), (400, 401), (400, 1))
+  if before > 0 { save_diary(diary_of(before)) }
+  (how, seed) = each(("failure", 0), ("power cut", each(0..6)))
+  last_change = if before > 0 { 7 } else { 16 }
+  change = each(0..=last_change)
+  has_saved = stopped_save(diary_of(after), how, change, seed)
+  if change == last_change { expect has_saved }  // So no step was left out.
+
+  found = saved_diary()
+  expect found == diary_of(after) or (found == diary_of(before) and not has_saved)
+}
+
+test "after two stopped saves, the diary is no older than the last one that returned" {
+  set_time_limit(120s)
+  save_diary(diary_of(40))
+  var allowed: List<Int> = [40]
+  for (size, how, seed) in [(60, each("failure", "power cut"), 1), (50, "power cut", each(0..3))] {
+    if stopped_save(diary_of(size), how, each(0..=7), seed) { allowed.clear() }
+    allowed.push(size)
+  }
+
+  found = saved_diary()
+  expect allowed.any(size => found == diary_of(size))
+}
