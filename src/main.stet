@@ -1,22 +1,28 @@
-// coolside [--night N]
+// coolside [--night N] [--diary FILE]
 //
 // Plays the Cool Side Patience on the terminal.
 import cli
 import io
 import screen_io { ScreenIo }
+import settings
+import system
 import terminal
 import extra/term_ui as ui
 import ./app { App }
-import ./deal
-import ./diary { Diary }
+import ./deal { Night }
+import ./diary { Diary, Trouble }
+import ./diary_file { DiaryFile }
+import ./game
 import ./view
+import ./words
 
 // A patience with two-faced pillow cards, for someone who can't sleep.
 data Options {
-  night: deal.Night?,  // play this deal, and not a random one
+  night: Night?,     // open this night, and not the one that you left
+  diary: cli.File?,  // keep the diary in this file, and not in ~/.coolside
 }
 
-Options is cli.Cli { night as "--night N" }
+Options is cli.Cli { night as "--night N", diary as "--diary FILE" }
 
 // A random night is one of the first few, so that its number is easy to note down.
 const random_nights = 99_999
@@ -24,15 +30,68 @@ const random_nights = 99_999
 // How long the program has to finish after a signal such as SIGTERM.
 const time_to_stop = 5s
 
-// Takes over the terminal, runs the view until it ends, and then puts the terminal back.
-fn run_on_screen(edit app: App) -> ui.Ending {
-  // full_screen says this of the output, but calls input from a pipe or a file an invalid path.
-  if not Terminal.is_terminal(:input) { fail terminal.NoTerminal {} }
+// `saved` is what the diary's file holds.
+type State { app: App, saved: List<u8> = [] }
 
+// Returns none if there's no home folder to look in.
+fn diary_path(options: Options) -> Path? {
+  if options.diary is some(file) { return file.path() }
+  settings.path("HOME/.coolside") catch _ { none }
+}
+
+// Opens the night that was asked for, or else the diary's, or else a random one.
+fn first_night(asked: Night?, take kept: Diary, trouble: Trouble?) -> App {
+  claim app.is_opened(result, result.night, old kept, trouble)
+  claim match asked else (old kept).night_to_resume() {
+    some(night) => result.night == night
+    none => 1 <= result.night <= 99_999
+  }
+
+  night = asked else kept.night_to_resume() else u32(1 + Random.below(random_nights))
+  App.opened(night, kept, trouble)
+}
+
+fn open_diary(path: Path?) -> (DiaryFile, Diary, List<u8>) {
+  diary_file.open(path else fail Trouble.out_of_reach)
+}
+
+fn start(asked: Night?, path: Path?) -> (State, DiaryFile?) {
+  (file, kept, saved) = open_diary(path) catch trouble {
+    return (State { app: first_night(asked, Diary.new(), trouble) }, none)
+  }
+
+  // This saves even if nothing has changed, to find out now whether it can.
+  var state = State { app: first_night(asked, kept, none), saved }
+  save(file, edit state, even_if_unchanged: true)
+  (state, file)
+}
+
+fn save(file: DiaryFile, edit state: State, even_if_unchanged: Bool = false) {
+  if state.app.trouble is none {
+    contents = diary_file.contents_for(state.app.diary)
+    if contents == state.saved and not even_if_unchanged { return }
+
+    // A signal cancels this task, and a save that's under way should still finish.
+    {
+      as_cleanup(() => file.save(state.saved, contents))
+      state.saved = contents
+    } catch trouble {
+      state.app.stop_saving(trouble)
+    }
+  }
+
+  if state.app.trouble is not none { file.release() }
+}
+
+// Takes over the terminal, runs the view until it ends, and then puts the terminal back.
+fn run_on_screen(edit state: State, file: DiaryFile?) -> ui.Ending {
   (ending, received) = terminal.full_screen(time_to_stop, screen => with ScreenIo = screen.io() {
     options = ui.Options { uses_mouse: false, uses_alt: false }
-    ui.run(edit app, options, (edit draft, edit provider) => with ui.View = edit provider {
-      view.show(edit draft)
+    ui.run(edit state, options, (edit draft, edit provider) => with ui.View = edit provider {
+      view.show(edit draft.app)
+
+      // Nothing is painted until this closure returns, so a change is saved before it's shown.
+      if file is some(opened) { save(opened, edit draft) }
     })
   })
 
@@ -41,22 +100,38 @@ fn run_on_screen(edit app: App) -> ui.Ending {
   ending
 }
 
-fn main() -> u8 {
-  // Play starts with the cards of the night that was asked for, or else of a random one.
-  claim before run_on_screen(start) {
-    app.is_opened(start, start.night, Diary.new(), none)
-      and any cli.read<Options>(_, _, _, _, _) returned asked {
-        if asked.night is some(night) { start.night == night } else { 1 <= start.night <= 99_999 }
+fn play(options: Options) -> ui.Ending {
+  // This comes first, so that a night that's never on the screen isn't put in the diary.
+  if not (Terminal.is_terminal(:input) and Terminal.is_terminal(:output)) {
+    fail terminal.NoTerminal {}
+  }
+
+  path = diary_path(options)
+  var (state, file) = start(options.night, path)
+  ending = run_on_screen(edit state, file)
+  if state.app.trouble is some(trouble) {
+    name = path?.display() else "$HOME/.coolside"
+    Log.line("coolside: {system.unquoted_line("{name}: {words.not_saving(trouble)}")}")
+  }
+
+  ending
+}
+
+pub fn main() -> u8 {
+  // Play starts with the cards of the night that was asked for, or else the diary's or a random
+  // one.
+  claim before run_on_screen(state, _) {
+    game.first_layout(state.app.game) == deal.for_night(state.app.night)
+      and state.app.held is none
+      and any cli.read<Options>(_, _, _, _, _) returned options {
+        any first_night(asked, _, _) returned first {
+          asked == options.night and state.app.night == first.night
+        }
       }
   }
 
   options = cli.read<Options>("coolside") catch e { return cli.report(e) }
-  night = options.night else u32(1 + Random.below(random_nights))
-  var app = App.opened(night, Diary.new())
-  ending = run_on_screen(edit app) catch e {
-    return io.report(1, "coolside: can't use the terminal: {e}")
-  }
-
+  ending = play(options) catch e { return io.report(1, "coolside: can't use the terminal: {e}") }
   match ending {
     :quit => 0
     :interrupted => 130  // as a shell reports Ctrl-C

@@ -1,12 +1,13 @@
 // These tests run the real main on a fake terminal. Time is simulated, so waiting takes no time.
 import sockets { FakeSignals }
-import system { FakeEnv, FakeLog, FakeStdin, FakeStdout }
+import system { FakeDisk, FakeEnv, FakeLog, FakeStdin, FakeStdout }
 import unix { FakeTerminal }
 import extra/tui
 import ./samples { layout_of }
 import ./screens { picture_of, picture_on }
 
-with Env = FakeEnv.new(),
+with Env = FakeEnv { vars: Map.of_pairs([("HOME", "/tmp")]) },
+  Fs, Disk, FileInfo, FileControl = FakeDisk.new(),
   Log = FakeLog.new(),
   Signals = FakeSignals.new(),
   Stdin = FakeStdin { input: [], stays_open: true },
@@ -62,6 +63,7 @@ test "it plays only if both its input and its output are a terminal, and otherwi
     expect main() == 0 and Log.lines.is_empty()
   } else {
     expect main() == 1 and Stdout.out.is_empty() and Terminal.mode is :normal
+    expect Fs.files.is_empty()
     expect Log.lines
       == ["coolside: can't use the terminal: there's no terminal to read keys from or to draw on"]
   }

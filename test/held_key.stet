@@ -1,12 +1,14 @@
 // Holds down h in the built program, PROGRAM, where a hint uses all of its search's budget. Sixty
 // presses have to take about as long as one.
+import io
 import extra/tui
 import ./driver
 
 // Sends the keys and a Ctrl-C all at once, and returns how long it takes to stop.
 fn time_to_stop(keys: Str) -> Duration {
   program = Env.get("PROGRAM") else panic("PROGRAM isn't set")
-  child = driver.start("{program} --night 2910")
+  io.remove("diary")  // Otherwise the last run's game would be resumed.
+  child = driver.start("{program} --night 2910 --diary diary")
   terminal = Exec.stream(child, :input) else panic("it has no terminal")
   var screen = tui.Pane.new(80, 24, 0)
   driver.wait_for(terminal, edit screen, "turn 0")

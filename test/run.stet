@@ -2,7 +2,6 @@
 // follows the hints until it's asleep. The deal is random, and a failure shows its night.
 import exec
 import net
-import settings
 import extra/tui
 import ./driver { wait_for }
 
@@ -17,8 +16,8 @@ fn hinted_pile(terminal: net.Conn, edit screen: tui.Pane) -> u8 {
 }
 
 fn main() {
-  program = settings.program("PROGRAM") else panic("PROGRAM isn't set")
-  child = driver.start(program)
+  program = Env.get("PROGRAM") else panic("PROGRAM isn't set")
+  child = driver.start("{program} --diary diary")
   terminal = Exec.stream(child, :input) else panic("it has no terminal")
   var screen = tui.Pane.new(80, 24, 0)
   wait_for(terminal, edit screen, "turn 0")

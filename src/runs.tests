@@ -1,0 +1,289 @@
+// Several runs of the real main on one simulated machine, which share a diary.
+import sim
+import extra/tui { Frame }
+import server/scenarios {
+  HostProcess, main_host, power_loss, read_file, read_file_bytes, remove_file, set_disk_fault,
+  start_command, wait, write_file,
+}
+import ./deal
+import ./main as program
+import ./screens { picture_of, picture_on }
+
+const home_diary = "/tmp/.coolside"
+const damaged = "The diary is damaged, so nothing is being saved."
+const in_use = "The diary is in use, so nothing is being saved."
+const out_of_reach = "The diary is out of reach, so nothing is being saved."
+
+fn on_a_machine(scene: fn()) {
+  scenarios.run(program.main, autostart: false, settings: ["HOME=/tmp"], scene)
+}
+
+// Starts it on a terminal of the smallest size.
+fn launch(arguments: Str) -> HostProcess {
+  run = start_command(arguments, has_terminal: true)
+  run.resize(76, 20)
+  run
+}
+
+fn start(arguments: Str) -> HostProcess {
+  run = launch(arguments)
+  wait(1s)
+  run
+}
+
+fn frame_of(run: HostProcess) -> Frame {
+  var pane = tui.Pane.new(76, 20, 0)
+  _ = pane.push(run.terminal_output().bytes.cut_bytes("\x1b[?1049l").0)
+  pane.frame(0)
+}
+
+// What the game's rows of text say.
+data Shown {
+  title: Text,
+  notice: Text = "",
+  prompt: Text = "Press a pile's letter to pick up its run.",
+}
+
+fn shown(run: HostProcess) -> Shown {
+  lines = frame_of(run).text().lines()
+  title = lines[0].trim_prefix("The Cool Side Patience").trim()
+  Shown { title, notice: lines[16].trim(), prompt: lines[17].trim() }
+}
+
+fn press(run: HostProcess, keys: Str) -> Shown {
+  run.type_text(keys)
+  wait(1s)
+  shown(run)
+}
+
+fn quit(run: HostProcess) {
+  run.type_text("q")
+  expect run.wait_for_exit(1s) == 0
+}
+
+// What it wrote once it had given the screen back.
+fn last_words(run: HostProcess) -> Text {
+  (_, some(after)) = run.terminal_output().cut_text("\x1b[?1049l") else panic("it's still running")
+  after.cut_text("coolside: ").1?.trim() else ""
+}
+
+fn follow_hints(run: HostProcess) -> Shown {
+  loop {
+    now = press(run, press(run, "h").notice.last_bytes(2)[..1])
+    if not now.prompt.starts_with("Press a pile's letter") { return now }
+  }
+}
+
+fn is_at_deal(run: HostProcess, night: u32) -> Bool {
+  picture_on(frame_of(run)) == picture_of(deal.for_night(night), none)
+}
+
+test "an unfinished night reopens as it was left, however the run ended" with scenarios {
+  on_a_machine(() => {
+    first = start("--night 1")
+    _ = press(first, "agae")
+    left = picture_on(frame_of(first))
+    expect press(first, "b").prompt.starts_with("Holding")
+    match each("q", "Ctrl-C", "closed", "killed", "power cut") {
+      "q" => quit(first)
+      "Ctrl-C" => first.type_text("\x03")
+      "closed" => first.signal(:hup)
+      "killed" => first.signal(:kill)
+      else => power_loss()
+    }
+
+    wait(1s)
+    second = start("")
+    expect shown(second) == Shown { title: "night 1 · turn 2 · 24 cards", notice: "Welcome back." }
+    piles = picture_on(frame_of(second))
+    expect piles == left
+    for (pile, number, warmth) in [(4, 3, "cool"), (0, 5, "cool"), (6, 6, "mild")] {
+      end = piles[pile].last_items(3)
+      expect end[0].starts_with("╭ {number} ") and end[1].contains(warmth)
+    }
+
+    expect press(second, "uu").title == "night 1 · turn 0 · 24 cards" and is_at_deal(second, 1)
+    expect press(second, "u").notice == "There's nothing to undo."
+    quit(second)
+    expect last_words(second) == ""
+  })
+}
+
+test "after a night that was left asleep, the next one opens" with scenarios {
+  on_a_machine(() => {
+    first = start("--night 1")
+    expect follow_hints(first).prompt == "You're asleep, after 27 turns. Good night."
+    quit(first)
+    second = start("")
+    expect shown(second) == Shown { title: "night 2 · turn 0 · 24 cards" } and is_at_deal(second, 2)
+    expect press(second, "ag").title == "night 2 · turn 1 · 24 cards"
+    quit(second)
+
+    whole = read_file_bytes(home_diary) else panic("there's no diary")
+    check_damaged(whole[..whole.size / 2])
+  })
+}
+
+fn check_damaged(contents: [u8]) {
+  write_file(home_diary, contents)
+  run = start("--night 1")
+  expect shown(run) == Shown { title: "night 1 · turn 0 · 24 cards · not saved", notice: damaged }
+  expect press(run, "ag") == Shown { title: "night 1 · turn 1 · 24 cards · not saved" }
+  expect press(run, "n").notice == "Press n again to give up this deal, or Esc to keep it."
+  quit(run)
+  expect last_words(run) == "{home_diary}: {damaged}" and read_file_bytes(home_diary) == contents
+}
+
+test "a file that isn't a diary is left alone" with scenarios {
+  on_a_machine(() => check_damaged("hello"))
+}
+
+test "a second copy plays without the diary, which is free once the first is killed"
+    with scenarios {
+  on_a_machine(() => {
+    first = start("--night 1")
+    _ = press(first, "ag")
+    second = start("--night 7")
+    expect shown(second).notice == in_use
+    expect press(second, "ag").title == "night 7 · turn 1 · 24 cards · not saved"
+    quit(second)
+    expect last_words(second) == "{home_diary}: {in_use}"
+    first.signal(:kill)
+
+    third = start("")
+    expect shown(third) == Shown { title: "night 1 · turn 1 · 24 cards", notice: "Welcome back." }
+    quit(third)
+  })
+}
+
+test "of three copies that start together, just one has the diary" with scenarios {
+  on_a_machine(() => {
+    runs = simulate(only: [], () => {
+      started = [1, 2, 7].map(night => launch("--night {night}"))
+      for run in started { run.type_text("ag") }
+      wait(10m)
+      started
+    })
+
+    [saving] = runs.filter(run => not shown(run).title.ends_with("not saved"))
+      else panic("they show {runs.map(shown)}")
+    left = shown(saving).title
+    for run in runs { quit(run) }
+    expect runs.count(run => last_words(run) == "{home_diary}: {in_use}") == 2
+    expect shown(start("")) == Shown { title: left, notice: "Welcome back." }
+  })
+}
+
+test "--diary names another diary" with scenarios {
+  on_a_machine(() => {
+    first = start("--night 1 --diary one")
+    second = start("--night 1 --diary two")
+    expect press(first, "ag").title == "night 1 · turn 1 · 24 cards"
+    expect press(second, "n").title == "night 2 · turn 0 · 24 cards"
+    for run in [first, second] { quit(run) }
+    expect shown(start("--diary one")).title == "night 1 · turn 1 · 24 cards"
+    expect shown(start("--diary two")).title == "night 2 · turn 0 · 24 cards"
+    expect read_file_bytes(home_diary) is none
+  })
+}
+
+test "with a diary in a folder that doesn't exist, the hints still lead to sleep" with scenarios {
+  on_a_machine(() => {
+    run = start("--night 1 --diary nowhere/diary")
+    expect shown(run).notice == out_of_reach
+    expect follow_hints(run).prompt == "You're asleep, after 27 turns. Good night."
+    run.type_text("\x03")
+    expect run.wait_for_exit(1s) == 130 and last_words(run) == "nowhere/diary: {out_of_reach}"
+  })
+}
+
+test "with no home folder, the diary is out of reach" with scenarios {
+  scenarios.run(program.main, autostart: false, () => {
+    run = start("--night 1")
+    expect shown(run).notice == out_of_reach
+    quit(run)
+    expect last_words(run) == "$HOME/.coolside: {out_of_reach}"
+  })
+}
+
+test "a turn that can't be saved says so, and nothing is saved after it" with scenarios {
+  on_a_machine(() => {
+    run = start("--night 1")
+    _ = press(run, "ag")
+    saved = read_file_bytes(home_diary)
+    set_disk_fault(each(:full, :error))
+    expect press(run, "ae")
+      == Shown { title: "night 1 · turn 2 · 24 cards · not saved", notice: out_of_reach }
+    set_disk_fault(:ok)
+    expect press(run, "uu").title == "night 1 · turn 0 · 24 cards · not saved"
+    expect read_file_bytes(home_diary) == saved
+
+    // It has let go of the diary, too.
+    expect shown(start(""))
+      == Shown { title: "night 1 · turn 1 · 24 cards", notice: "Welcome back." }
+  })
+}
+
+test "a diary that can be read but not saved says so at the start, and keeps its game"
+    with scenarios {
+  on_a_machine(() => {
+    first = start("--night 1")
+    _ = press(first, "ag")
+    quit(first)
+    set_disk_fault(:full)
+    expect shown(start(""))
+      == Shown { title: "night 1 · turn 0 · 24 cards · not saved", notice: out_of_reach }
+    set_disk_fault(:ok)
+    expect shown(start("")).title == "night 1 · turn 1 · 24 cards"
+  })
+}
+
+test "a diary that's damaged during play is left alone" with scenarios {
+  on_a_machine(() => {
+    run = start("--night 1")
+    write_file(home_diary, "hello")
+    expect press(run, "ag").notice == damaged
+    expect press(run, "ae").title == "night 1 · turn 2 · 24 cards · not saved"
+    expect read_file(home_diary) == "hello"
+  })
+}
+
+test "whatever fails, the diary opens with all that was shown as saved" with scenarios {
+  on_a_machine(() => {
+    first = simulate(() => {
+      run = start("--night 1")
+      for keys in ["ag", "ae", "n"] {
+        run.type_text(keys)
+        wait(1s)
+      }
+
+      run
+    })
+
+    first.signal(:kill)
+    steps = ["night 1 · turn 0", "night 1 · turn 1", "night 1 · turn 2", "night 2 · turn 0"].map(
+      step => "{step} · 24 cards"
+    )
+    next = start("")
+    reopened = shown(next).title
+    expect not reopened.ends_with("not saved")
+    if last_saved_title(first) is some(title) {
+      expect steps.find(title) is some(seen)
+        and steps.find(reopened) is some(found)
+        and found >= seen
+    }
+  })
+}
+
+// The title of the last frame that didn't say "not saved".
+fn last_saved_title(run: HostProcess) -> Text? {
+  var pane = tui.Pane.new(76, 20, 0), last: Text? = none
+  for byte in run.terminal_output().bytes {
+    _ = pane.push([byte])
+    if byte != 'l' or pane.is_updating() { continue }  // The code that ends a frame ends in l.
+    title = pane.frame(0).text().lines()[0].trim_prefix("The Cool Side Patience").trim()
+    if title.ends_with(" cards") { last = title }
+  }
+
+  last
+}
