@@ -2,6 +2,7 @@
 import ./cards
 import ./deal { Night }
 import ./diary { Diary, Trouble }
+import ./diary_page { Page }
 import ./game { Game }
 import ./hint { Outlook }
 import ./layout { Layout, Move, PileIndex, Refusal }
@@ -32,6 +33,7 @@ pub type App {
   pub readonly held: Held? = none,
   pub readonly notice: Notice? = none,
   pub is_reading_rules: Bool = false,
+  pub page: Page? = none,  // The diary's page, while it's shown in place of the game.
   // What's left of the last win that a hint found. Hints keep to it while it still wins, since a
   // fresh search each turn could lead the player around in a circle.
   plan: List<Move> = [],
@@ -149,12 +151,22 @@ pub spec fn is_opened(app: App, night: Night, kept: Diary, trouble: Trouble?) ->
 }
 
 // Opens a night, which may be the one that's on the screen.
-fn App.open(edit self, night: Night) {
+pub fn App.open(edit self, night: Night) {
   claim is_opened(self, night, old @diary, old @trouble)
 
   was_saving = @trouble is none
   self = App.opened(night, @diary, @trouble)
   if not was_saving { @notice = none }
+}
+
+// Shows the diary's page, or else says again why there's no diary.
+pub fn App.read_diary(edit self) {
+  if @trouble is some(trouble) {
+    @notice = :not_saving(trouble)
+  } else {
+    @put_back()
+    @page = Page.new()
+  }
 }
 
 // Carries on without the diary, and says why.

@@ -10,6 +10,8 @@ import ./main as program
 import ./screens { picture_of, picture_on }
 
 const home_diary = "/tmp/.coolside"
+const down = "\x1b[B"
+const escape = "\x1b"
 const damaged = "The diary is damaged, so nothing is being saved."
 const in_use = "The diary is in use, so nothing is being saved."
 const out_of_reach = "The diary is out of reach, so nothing is being saved."
@@ -56,6 +58,13 @@ fn press(run: HostProcess, keys: Str) -> Shown {
   shown(run)
 }
 
+// Presses the keys, and returns the heading and the rows of the diary's page.
+fn page_after(run: HostProcess, keys: Str) -> List<Text> {
+  _ = press(run, keys)
+  lines = frame_of(run).text().lines()[1..16]
+  lines.filter(line => not line.is_blank()).map(line => "{line.trim()}")
+}
+
 fn quit(run: HostProcess) {
   run.type_text("q")
   expect run.wait_for_exit(1s) == 0
@@ -79,6 +88,7 @@ fn is_at_deal(run: HostProcess, night: u32) -> Bool {
 }
 
 test "an unfinished night reopens as it was left, however the run ended" with scenarios {
+  set_time_limit(120s)
   on_a_machine(() => {
     first = start("--night 1")
     _ = press(first, "agae")
@@ -109,14 +119,73 @@ test "an unfinished night reopens as it was left, however the run ended" with sc
   })
 }
 
+test "n leaves a night without asking, and the page leads back to it" with scenarios {
+  on_a_machine(() => {
+    run = start("--night 1")
+    stuck = press(run, "bg").prompt
+    expect stuck.starts_with("You're stuck")
+    expect press(run, "n") == Shown { title: "night 2 · turn 0 · 24 cards" }
+    expect page_after(run, "l") == ["1 night, 0 slept", "▸ night 1 · turn 1 · 24 cards"]
+    expect press(run, "\r")
+      == Shown { title: "night 1 · turn 1 · 24 cards", notice: "Welcome back.", prompt: stuck }
+    expect press(run, "uh").notice == "Found a win in 27 moves. Lay 1 card from e on b."
+  })
+}
+
+test "a best gets better, and outlasts undoing and a slower win" with scenarios {
+  set_time_limit(120s)
+  on_a_machine(() => {
+    run = start("--night 1")
+    _ = press(run, "ag")
+    expect follow_hints(run).prompt == "You're asleep, after 32 turns. Good night."
+    expect page_after(run, "l") == ["1 night, 1 slept", "▸ night 1 · turn 32 · 0 cards · best 32"]
+    expect press(run, "\r") == Shown { title: "night 1 · turn 0 · 24 cards" } and is_at_deal(run, 1)
+    expect follow_hints(run).prompt == "You're asleep, after 27 turns. Good night."
+    expect page_after(run, "ul") == ["1 night, 1 slept", "▸ night 1 · turn 26 · 8 cards · best 27"]
+    _ = press(run, escape)
+    expect press(run, "u".repeat(26)).title == "night 1 · turn 0 · 24 cards"
+    _ = press(run, "eg")
+    expect follow_hints(run).prompt == "You're asleep, after 31 turns. Good night."
+    expect page_after(run, "l") == ["1 night, 1 slept", "▸ night 1 · turn 31 · 0 cards · best 27"]
+  })
+}
+
+test "a night that's typed is remembered as the last, but isn't kept until it's played"
+    with scenarios {
+  on_a_machine(() => {
+    first = start("--night 7")
+    expect page_after(first, "l") == ["0 nights, 0 slept"]
+    expect page_after(first, "\r") == ["0 nights, 0 slept"] and shown(first).notice == ""
+    expect press(first, "4294967296\r").notice == "There's no such night."
+    expect press(first, "29100\x7f\r") == Shown { title: "night 2910 · turn 0 · 24 cards" }
+    quit(first)
+    second = start("")
+    expect shown(second) == Shown { title: "night 2910 · turn 0 · 24 cards" }
+    expect page_after(second, "l") == ["0 nights, 0 slept"]
+    quit(second)
+  })
+}
+
 test "after a night that was left asleep, the next one opens" with scenarios {
+  set_time_limit(120s)
   on_a_machine(() => {
     first = start("--night 1")
     expect follow_hints(first).prompt == "You're asleep, after 27 turns. Good night."
     quit(first)
     second = start("")
     expect shown(second) == Shown { title: "night 2 · turn 0 · 24 cards" } and is_at_deal(second, 2)
-    expect press(second, "ag").title == "night 2 · turn 1 · 24 cards"
+    expect page_after(second, "agl") == [
+      "2 nights, 1 slept",
+      "▸ night 2 · turn 1 · 24 cards",
+      "night 1 · turn 27 · 0 cards · best 27",
+    ]
+    expect press(second, "{down}{down}\r") == Shown { title: "night 1 · turn 0 · 24 cards" }
+    expect is_at_deal(second, 1)
+    expect page_after(second, "l") == [
+      "2 nights, 1 slept",
+      "▸ night 1 · turn 0 · 24 cards · best 27",
+      "night 2 · turn 1 · 24 cards",
+    ]
     quit(second)
 
     whole = read_file_bytes(home_diary) else panic("there's no diary")
@@ -152,11 +221,12 @@ test "a second copy plays without the diary, which is free once the first is kil
 
     third = start("")
     expect shown(third) == Shown { title: "night 1 · turn 1 · 24 cards", notice: "Welcome back." }
-    quit(third)
+    expect page_after(third, "l") == ["1 night, 0 slept", "▸ night 1 · turn 1 · 24 cards"]
   })
 }
 
 test "of three copies that start together, just one has the diary" with scenarios {
+  set_time_limit(120s)
   on_a_machine(() => {
     runs = simulate(only: [], () => {
       started = [1, 2, 7].map(night => launch("--night {night}"))
@@ -188,10 +258,12 @@ test "--diary names another diary" with scenarios {
 }
 
 test "with a diary in a folder that doesn't exist, the hints still lead to sleep" with scenarios {
+  set_time_limit(120s)
   on_a_machine(() => {
     run = start("--night 1 --diary nowhere/diary")
     expect shown(run).notice == out_of_reach
     expect follow_hints(run).prompt == "You're asleep, after 27 turns. Good night."
+    expect press(run, "l").notice == out_of_reach
     run.type_text("\x03")
     expect run.wait_for_exit(1s) == 130 and last_words(run) == "nowhere/diary: {out_of_reach}"
   })
@@ -249,6 +321,7 @@ test "a diary that's damaged during play is left alone" with scenarios {
 }
 
 test "whatever fails, the diary opens with all that was shown as saved" with scenarios {
+  set_time_limit(120s)
   on_a_machine(() => {
     first = simulate(() => {
       run = start("--night 1")

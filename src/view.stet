@@ -3,6 +3,8 @@ import extra/term_ui as ui
 import extra/tui { Frame, Style }
 import ./app { App }
 import ./board
+import ./diary { Diary }
+import ./diary_page { Page }
 import ./layout
 import ./words
 
@@ -27,7 +29,14 @@ fn ask_for_room() {
 }
 
 fn play(edit app: App) {
-  if app.is_reading_rules { close_rules_at_a_key(edit app) } else { handle_keys(edit app) }
+  if app.is_reading_rules {
+    close_rules_at_a_key(edit app)
+  } else if app.page is not none {
+    handle_diary_keys(edit app)
+  } else {
+    handle_keys(edit app)
+  }
+
   ui.canvas((edit frame) => {
     frame.put_frame((frame.columns - board.width) / 2, (frame.rows - height) / 2, screen(app))
   })
@@ -44,7 +53,22 @@ fn handle_keys(edit app: App) {
   if ui.is_pressed(:char('u')) { app.undo() }
   if ui.is_pressed(:char('h')) { app.ask_for_hint() }
   if ui.is_pressed(:char('n')) { app.ask_for_new_deal() }
+  if ui.is_pressed(:char('l')) { app.read_diary() }
   if ui.is_pressed(:char('?')) { app.is_reading_rules = true }
+}
+
+fn handle_diary_keys(edit app: App) {
+  edit page = app.page else return
+  for digit in "0123456789".chars {
+    if ui.is_pressed(:char(digit)) { page.type_digit(digit) }
+  }
+
+  // Some terminals send Ctrl-H for Backspace.
+  if ui.is_pressed(:backspace) or ui.is_pressed(:char('h'), mods: :ctrl) { page.erase_digit() }
+  if ui.is_pressed(:up) { page.move_mark(-1, app.diary.entries.size) }
+  if ui.is_pressed(:down) { page.move_mark(1, app.diary.entries.size) }
+  if ui.is_pressed(:enter) and page.enter(app.diary) is some(night) { app.open(night) }
+  if ui.is_pressed(:escape) { app.page = none }
 }
 
 fn close_rules_at_a_key(edit app: App) {
@@ -59,6 +83,11 @@ fn close_rules_at_a_key(edit app: App) {
 fn screen(app: App) -> Frame {
   var frame = Frame.new((board.width, height))
   frame.put(0, 0, "The Cool Side Patience", Style { bold: true })
+  if app.page is some(page) {
+    draw_diary(edit frame, app.diary, page)
+    return frame
+  }
+
   progress = words.progress(app)
   frame.put(board.width - tui.display_width(progress), 0, progress, Style { dim: true })
 
@@ -69,6 +98,24 @@ fn screen(app: App) -> Frame {
 fn draw_rules(edit frame: Frame) {
   for row, line in words.rules.lines() { frame.put(0, 2 + row, line, Style {}) }
   frame.put(0, height - 1, "Press q to quit, or another key to play.", Style { dim: true })
+}
+
+fn draw_diary(edit frame: Frame, kept: Diary, page: Page) {
+  frame.put(0, 2, words.diary_heading(kept), Style { bold: true })
+  for at, night in diary_page.nights(kept)[page.top..].first_items(diary_page.visible_rows) {
+    entry = kept.entries.get(night) else panic("each row has an entry")
+    is_marked = page.top + at == page.marked
+    if is_marked { frame.put(0, 4 + at, "▸", Style { bold: true }) }
+    frame.put(2, 4 + at, words.diary_row(night, entry), Style { reverse: is_marked })
+  }
+
+  if page.is_refused {
+    frame.put(0, height - 4, "There's no such night.", Style { bold: true })
+  }
+
+  frame.put(0, height - 3, words.typed_night(page.typed), Style {})
+  keys = "↑↓ mark   0-9 number   Backspace erase   Enter open   Esc back   q quit"
+  frame.put(0, height - 1, keys, Style { dim: true })
 }
 
 fn draw_game(edit frame: Frame, app: App) {
@@ -84,6 +131,6 @@ fn draw_game(edit frame: Frame, app: App) {
 
   frame.put(0, height - 4, words.notice(app), Style { bold: true })
   frame.put(0, height - 3, words.prompt(app), Style {})
-  keys = "a-g pile   u undo   h hint   n new deal   ? rules   q quit"
+  keys = "a-g pile   u undo   h hint   n new deal   l diary   ? rules   q quit"
   frame.put(0, height - 1, keys, Style { dim: true })
 }

@@ -1,7 +1,7 @@
 import random
 import ./cards { Card, Face }
 import ./deal { Night }
-import ./samples { layout_of }
+import ./samples { game_of, layout_of }
 import ./screens { picture_of, picture_on }
 
 const up = "\x1b[A"
@@ -313,4 +313,63 @@ test "whatever keys are pressed, no card is lost and the messages are true and f
     is_stuck = app.game.layout.legal_moves().is_empty() and not app.game.layout.is_clear()
     expect shown.contains("stuck") == is_stuck
   }
+}
+
+test "the key bar and the rules give l" {
+  expect screen_after("5", "").lines()[19]
+    == "a-g pile   u undo   h hint   n new deal   l diary   ? rules   q quit"
+  expect screen_after("5", "?").contains("l  diary")
+}
+
+test "l puts cards back, and the game's keys do nothing on its page" {
+  page = screen_after("65 5", "abl")
+  expect screen_after("65 5", "abblabcdefguhnl?") == page and page.lines()[19].ends_with("q quit")
+  expect screen_after("65 5", "abblabcdefguhnl?12\x1b") == screen_after("65 5", "ab")
+}
+
+test "when nothing is being saved, l only says so" {
+  shown = unsaved_screen_after("65 5", "al").lines()
+  expect shown[16] == "The diary is in use, so nothing is being saved."
+  expect shown[17].starts_with("Holding 2 cards")
+}
+
+test "the mark is on one row, stops at the ends, and scrolls only as far as it has to" {
+  count = each(1, 12, 13, 30)
+  var kept = Diary.new()
+  for night in 1..=count { kept.note(u32(100 - night), game_of("8765 8765", "ab")) }
+  var app = App.opened(1, kept), marked = 0, top = 0
+  _ = press(edit app, "l")
+  for step in [-1] + List.filled(count + 1, 1) + List.filled(count + 1, -1) {
+    frame = frame_after(edit app, if step > 0 { down } else { up })
+    if 0 <= marked + step < count { marked += step }
+    if marked < top or marked == top + 12 { top += step }
+    rows = List.filled_by(min(count, 12), at => {
+      mark = if top + at == marked { "▸" } else { " " }
+      "{mark} night {100 - count + top + at} · turn 1 · 0 cards · best 1"
+    })
+
+    expect frame.text().lines()[4..17].filter(line => not line.is_blank()).join("|")
+      == rows.join("|")
+    expect rows[marked - top] == "▸ {ui.highlighted_text(frame).trim()}"
+  }
+
+  opened = press(edit app, "{down.repeat(count)}\r")
+  expect opened.lines()[0].ends_with("night 99 · turn 0 · 24 cards")
+}
+
+test "a typed number is shown, can be corrected, and comes before the mark" {
+  expect screen_after("65 5", "abl\x7f129{each("\x7f", "\x08")}").lines()[17] == "Open night: 12"
+  expect screen_after("65 5", "l1{"0".repeat(99)}7").lines()[17].ends_with("0007")
+  (typed, night) = each(("0", 0), ("4294967295", 4_294_967_295), ("{"0".repeat(30)}7", 7))
+  expect screen_after("65 5", "abl{typed}\r")
+    .lines()[0]
+    .ends_with("night {night} · turn 0 · 24 cards")
+}
+
+test "a number that's too large is refused and cleared, until the next key" {
+  typed = each("4294967296", "18446744073709551617", "9".repeat(100))
+  var expected = screen_after("65 5", "abl").lines().map(line => "{line}")
+  expected[16] = "There's no such night."
+  expect screen_after("65 5", "abl{typed}\r").lines().join("|") == expected.join("|")
+  expect screen_after("65 5", "abl{typed}\r1") == screen_after("65 5", "abl1")
 }

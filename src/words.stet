@@ -2,7 +2,7 @@
 import ./app { App }
 import ./board { letter }
 import ./cards
-import ./diary { Trouble }
+import ./diary { Diary, Entry, Trouble }
 import ./hint { Outlook }
 import ./layout { Layout, Move, Refusal }
 
@@ -13,6 +13,24 @@ pub fn progress(app: App) -> Text {
 
 fn standing(night: Int, turn: Int, card_count: Int) -> Text {
   "night {night} · turn {turn} · {card_count} cards"
+}
+
+pub fn diary_heading(kept: Diary) -> Text {
+  nights = if kept.entries.size == 1 { "1 night" } else { "{kept.entries.size} nights" }
+  "{nights}, {kept.entries.count((_, entry) => entry.best is not none)} slept"
+}
+
+pub fn diary_row(night: Int, entry: Entry) -> Text {
+  shown = standing(night, entry.moves.size, entry.card_count)
+  if entry.best is some(best) { "{shown} · best {best}" } else { shown }
+}
+
+// A number that's too long for the row shows its end, where it's being typed.
+pub fn typed_night(digits: Str) -> Text {
+  if digits.is_empty() { return "Choose a night, or type its number." }
+  label = "Open night: "
+  room = board.width - label.size
+  if digits.size <= room { "{label}{digits}" } else { "{label}…{digits.last_bytes(room - 1)}" }
 }
 
 pub fn not_saving(trouble: Trouble) -> Text {
@@ -112,9 +130,9 @@ pub const rules = """
           Nothing can be laid on a face that's too warm, but you can still
           move it, and so turn it to its cool side.
 
-  KEYS    a-g  pick up from a pile, then lay on another      u  undo
-          ↑ ↓  hold more or fewer cards                      h  hint
-          Esc  put them back                                 n  new deal
+  KEYS    a-g  pick up from a pile, then lay on another   u  undo   l  diary
+          ↑ ↓  hold more or fewer cards                   h  hint
+          Esc  put them back                              n  new deal
   """
 
 pub const night_sky = """
