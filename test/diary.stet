@@ -1,0 +1,98 @@
+// Plays the built program, PROGRAM, with a diary on the real disk: with 1,000 nights in it, while
+// other copies try to take it, as it's killed in the middle of saving, and as its window closes.
+import exec
+import io
+import net
+import tasks
+import extra/tui
+import ./driver
+import /src/cards { Card }
+import /src/deal
+import /src/diary { Diary }
+import /src/diary_file
+import /src/game { Game }
+import /src/layout { Layout, Move }
+
+type Run { child: exec.Child, terminal: net.ConnId, screen: tui.Pane }
+
+// Starts it on the diary's own night, and waits for the text.
+fn Run.new(text: Str) -> Run {
+  program = Env.get("PROGRAM") else panic("PROGRAM isn't set")
+  child = driver.start("{program} --diary diary")
+  terminal = Exec.stream(child, :input) else panic("it has no terminal")
+  var run = Run { child, terminal, screen: tui.Pane.new(80, 24, 0) }
+  run.press("", text)
+  run
+}
+
+fn Run.press(edit self, keys: Str, text: Str) {
+  @terminal.add(keys.bytes)
+  driver.wait_for(@terminal, edit @screen, text)
+}
+
+fn Run.kill(take self) {
+  _ = Exec.signal(@child, :kill, false)
+  _ = exec.wait_for_end(@child)
+}
+
+// Night 1 is last, at turn 1. The others each have a made-up game of 100 turns, and aren't opened.
+fn write_diary(night_count: u32) {
+  var long = Game.new(Layout { piles: [[Card.showing(1)], [], [], [], [], [], []] })
+  for turn in 0..100 {
+    _ = long.play(Move { from: turn % 2, count: 1, to: 1 - turn % 2 })
+  }
+
+  var kept = Diary.new(), first = Game.new(deal.for_night(1))
+  _ = first.play(Move { from: 0, count: 1, to: 6 })
+  for night in u32(2)..=night_count { kept.note(night, long) }
+  kept.note(1, first)
+  io.save("diary", diary_file.contents_for(kept))
+}
+
+// How long it takes to start, play and undo ten turns, and show the diary's page.
+fn time_to_play(night_count: u32) -> Duration {
+  write_diary(night_count)
+  began = Clock.monotonic()
+  var run = Run("Welcome back.")
+  for _ in 0..10 {
+    run.press("ae", "turn 2")
+    run.press("u", "turn 1")
+  }
+
+  run.press("l", "{night_count} nights, 0 slept")
+  run.kill()
+  Clock.monotonic() - began
+}
+
+fn check_kill_while_saving(delay: Duration) {
+  var run = Run("Welcome back.")
+  if run.screen.frame(0).text().contains("turn 2") { run.press("u", "turn 1") }
+  run.terminal.add("aeu".repeat(300).bytes)
+  Run("The diary is in use").kill()
+  _ = tasks.sleep(delay)
+  run.kill()
+}
+
+fn check_closed_window() {
+  var run = Run("Welcome back.")
+  run.press("uu", "turn 0")
+  run.press("agae", "turn 2")
+  Net.close(run.terminal)
+  _ = tasks.limit_waits(10s, () => exec.wait_for_end(run.child))
+
+  var next = Run("Welcome back.")
+  next.press("", "night 1 · turn 2 · 24 cards")
+  next.press("l", "1000 nights, 0 slept")
+}
+
+fn main() {
+  (short, long) = (time_to_play(2), time_to_play(1000))
+
+  // The margin is for a busy machine. Dealing each night, even once, takes far longer.
+  if long > short * 5 + 2s {
+    panic("it took {long} with 1,000 nights, and {short} with 2")
+  }
+
+  for round in 0..20 { check_kill_while_saving(1ms * round) }
+  check_closed_window()
+}
