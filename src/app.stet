@@ -72,19 +72,11 @@ pub type App {
   // The diary always has the night and the game that are on the screen.
   claim diary.is_up_to_date(@diary, @night, @game)
 
-  // No night is forgotten, no best gets worse, and the other nights are left just as they were.
+  // No night is forgotten, and no best gets worse.
   claim every method { diary.loses_nothing(old @diary, @diary) }
-  claim every method {
-    every other: Night {
-      other == @night or @diary.entries.get(other) == (old @diary).entries.get(other)
-    }
-  }
 
-  // A new best is the game that's on the screen, with no cards left.
-  claim every method {
-    @diary.best(@night) == (old @diary).best(@night)
-      or (@game.layout.is_clear() and @diary.best(@night) == @game.past.size)
-  }
+  // The other nights are left just as they were, and a new best is the game that's on the screen.
+  claim every method { diary.changes_only(old @diary, @diary, @night, @game) }
 
   // Once saving has stopped, it doesn't start again.
   claim every method { (old @trouble) is none or @trouble is not none }
@@ -97,17 +89,17 @@ pub type App {
   claim every method except [ask_for_new_deal, open] { @night == old @night }
 
   // Undo can always go back to the deal.
-  claim every method except [open] {
+  claim every method except [open, stop_saving] {
     if @night == old @night { game.first_layout(@game) == game.first_layout(old @game) }
   }
 
   // Putting a hint's cards back, or holding others, doesn't forget its win.
-  claim every method except [choose, lay, ask_for_hint, ask_for_new_deal, open] {
+  claim every method except [choose, lay, ask_for_hint, ask_for_new_deal, open, stop_saving] {
     @plan == old @plan
   }
 
   // Only a turn, an undo or opening a night forgets a hint's answer.
-  claim every method except [ask_for_hint, open] {
+  claim every method except [ask_for_hint, open, stop_saving] {
     if @game == old @game and @night == old @night { @answer == old @answer }
   }
 
@@ -119,6 +111,8 @@ pub fn App.new(night: Night, take dealt: Layout) -> App {
 // Shows a night's game where it was left, or else at its deal.
 pub fn App.opened(night: Night, take kept: Diary, trouble: Trouble? = none) -> App {
   claim is_opened(result, night, old kept, trouble)
+  claim diary.loses_nothing(old kept, result.diary)
+  claim diary.changes_only(old kept, result.diary, night, result.game)
 
   dealt = deal.for_night(night)
   moves = if trouble is none { kept.moves_to_resume(night) } else { List<Move>() }
@@ -150,6 +144,18 @@ pub spec fn is_opened(app: App, night: Night, kept: Diary, trouble: Trouble?) ->
     }
 }
 
+// An unfinished night reopens just as it was left, with every layout that undo goes back to.
+// `later` is any diary that still has its entry, as it does while other nights are played.
+pub proof fn reopens_as_it_was_left(left: App, later: Diary) {
+  require game.first_layout(left.game) == deal.for_night(left.night)
+  require not left.game.layout.is_clear()
+  require later.entries.get(left.night) == left.diary.entries.get(left.night)
+
+  claim if App.opened(left.night, later) returns reopened {
+    reopened.game == left.game and reopened.trouble is none
+  }
+}
+
 // Opens a night, which may be the one that's on the screen.
 pub fn App.open(edit self, night: Night) {
   claim is_opened(self, night, old @diary, old @trouble)
@@ -172,16 +178,14 @@ pub fn App.read_diary(edit self) {
 // Carries on without the diary, and says why.
 pub fn App.stop_saving(edit self, trouble: Trouble) {
   claim @trouble == trouble and @notice == :not_saving(trouble)
-  claim if (old @notice) is some(:welcome_back) { @game.past.size == 0 } else { @game == old @game }
-
-  // Without a diary nights open at their deal, and so does one whose opening couldn't be saved.
-  if @notice is some(:welcome_back) {
-    var rewound = @game
-    while rewound.undo() {}
-    @diary.note(@night, rewound)
-    @game = rewound
+  claim if (old @notice) is some(:welcome_back) {
+    is_opened(self, old @night, old @diary, trouble)
+  } else {
+    @game == old @game and @held == old @held and @plan == old @plan and @answer == old @answer
   }
 
+  // Without a diary nights open at their deal, and so does one whose opening couldn't be saved.
+  if @notice is some(:welcome_back) { self = App.opened(@night, @diary, trouble) }
   (@trouble, @notice) = (trouble, :not_saving(trouble))
 }
 

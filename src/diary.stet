@@ -36,7 +36,9 @@ pub fn Diary.best(self, night: Night) -> Size? { @entries.get(night)?.best }
 pub spec fn is_up_to_date(diary: Diary, night: Night, shown: Game) -> Bool {
   diary.last_night == night and match diary.entries.get(night) {
     none => shown.moves.size == 0
-    some(entry) => entry.moves == shown.moves and entry.card_count == shown.layout.card_count()
+    some(entry) => entry.moves == shown.moves
+      and entry.card_count == shown.layout.card_count()
+      and if shown.layout.is_clear() { entry.best is some(best) and best <= shown.moves.size }
   }
 }
 
@@ -46,6 +48,15 @@ pub spec fn loses_nothing(before: Diary, after: Diary) -> Bool {
     (if before.entries.has(night) { after.entries.has(night) })
       and if before.best(night) is some(was) { after.best(night) is some(now) and now <= was }
   }
+}
+
+// Whether `after` differs only in this night's game, and in a best that this very game has earned.
+pub spec fn changes_only(before: Diary, after: Diary, night: Night, shown: Game) -> Bool {
+  (every other: Night {
+    other == night or after.entries.get(other) == before.entries.get(other)
+  })
+    and (after.best(night) == before.best(night)
+      or (shown.layout.is_clear() and after.best(night) == shown.moves.size))
 }
 
 // Writes down the game that's about to be on the screen.

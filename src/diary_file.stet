@@ -15,26 +15,41 @@ const signature = "coolside diary\n"
 const block_size = 4096
 
 // Returns what the file should hold.
-pub fn contents_for(kept: Diary) -> List<u8> {
-  body = bytes.encode(kept)
-  concat([signature, u32(body.size).be_bytes(), crc.crc32(0, body).be_bytes(), body])
+pub fn contents_for(kept: Diary) -> List<u8> { with_header(bytes.encode(kept)) }
+
+fn with_header(body: [u8]) -> List<u8> {
+  claim checked_body(result) == body
+
+  var contents = copy signature.bytes
+  contents.put_be32(u32(body.size))
+  contents.put_be32(crc.crc32(0, body))
+  contents.extend(body)
+  contents
 }
 
-// Reads the copy that these bytes start with, if it's whole.
-fn whole_copy(contents: [u8]) -> Diary? {
+// Returns the diary's bytes from the copy that these start with, if it's whole.
+fn checked_body(contents: [u8]) -> [u8]? {
   rest = try contents.strip_prefix(signature)
   (size, checksum) = (try rest.be32(0), try rest.be32(4))
   body = try rest.slice(8, 8 + Int(size))
-  if crc.crc32(0, body) == checksum { bytes.try_decode<Diary>(body) } else { none }
+  if crc.crc32(0, body) == checksum { body } else { none }
 }
 
 // Returns the first whole copy, or none if the file is damaged.
 fn diary_in(contents: [u8]) -> Diary? {
   for at in 0..contents.size by block_size {
-    if whole_copy(contents[at..]) is some(found) { return found }
+    if checked_body(contents[at..]) is some(body) { return bytes.try_decode<Diary>(body) }
   }
 
   none
+}
+
+pub proof fn reads_back(kept: Diary) {
+  claim if contents_for(kept) returns contents {
+    if diary_in(contents) returns decoded { decoded is some(found) and identical(found, kept) }
+  }
+
+  maps_go_by_entries()
 }
 
 // Other runs are kept out until this is released or dropped, or the program is killed.

@@ -93,8 +93,21 @@ fn played_and_undone(game: Game, move: Move) -> Game {
 pub fn Game.replayed(take dealt: Layout, moves: [Move]) -> Game? {
   claim if result is some(game) { first_layout(game) == old dealt and game.moves == moves }
 
+  // Any game's moves give that very game back.
+  claim every left: Game {
+    if first_layout(left) == old dealt and left.moves == moves { result == left }
+  }
+
+  spec start = dealt
   var game = Game.new(dealt)
-  for move in moves {
+  for turn, move in moves {
+    invariant first_layout(game) == start and game.moves == moves[..turn]
+    invariant every left: Game {
+      if first_layout(left) == start and left.moves == moves {
+        game.layout == layout_at(left, turn) and game.past == left.past[..turn]
+      }
+    }
+
     if game.play(move) is not none { return none }
   }
 
