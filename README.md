@@ -4,8 +4,9 @@ A patience for someone who can't sleep. Every pillow card has two faces, moving 
 over, and a card that's left on top grows too warm to lay anything on.
 
     stet build
-    tmp/main              # a random night
-    tmp/main --night 1    # a night's number always gives the same deal
+    tmp/main               # where you left off, or else a random night
+    tmp/main --night 1     # a night's number always gives the same deal
+    tmp/main --diary FILE  # keeps the diary there, and not in ~/.coolside
 
 It needs a terminal of at least 76 by 20, as both its input and its output.
 
@@ -27,12 +28,26 @@ It needs a terminal of at least 76 by 20, as both its input and its output.
 | `Esc` | Puts them back |
 | `u` | Undoes a turn, as far back as the deal |
 | `h` | Looks ahead. If it finds a win, it picks up the run to move and says where to lay it |
-| `n` | Deals the next night |
+| `n` | Opens the next night |
+| `l` | Shows the diary |
 | `?` | Shows the rules |
 | `q` | Quits |
 
 A hint says that it found a win, that there's no way to win, or that it gave up looking. Without
 a win it names no move, puts back any cards in hand, and tells you to undo and ask again.
+
+## The diary
+Each turn, undo and change of night is saved before it's shown. A night reopens where you left it,
+or at its deal if you left it asleep. Without `--night` you get the night that was last on the
+screen, or the next one if you left that asleep.
+
+`l` lists the nights that you've played, with the latest first. Your *best* for a night is the
+fewest turns in which you've fallen asleep on it. Mark a night with `↑` and `↓`, or type any night's
+number, and press `Enter` to open it. `Esc` goes back to the game.
+
+If the file is damaged, in use by another copy or out of reach, the game says so and you can still
+play. The title then ends with "not saved", the file is left alone, nights open at their deal, and
+`n` asks before it gives up a game.
 
 ## What's proved
 **Turns**
@@ -56,8 +71,8 @@ a win it names no move, puts back any cards in hand, and tells you to undo and a
 - A hint says that there's no way to win only if no moves at all can win.
 - A hint picks up cards only for the first move of a win that it has found. Any other hint leaves
   your hands empty, and tells you to undo.
-- Asking again gives the same answer without searching, until a turn is played or undone or there's
-  a new deal. An answer that's kept is always the one that the current layout would get afresh.
+- Asking again gives the same answer without searching, until a turn is played or undone or a night
+  is opened. An answer that's kept is always the one that the current layout would get afresh.
 - At the deal, a hint always finds a win, and undoing every turn always leads back to the deal. So
   if you undo whenever a hint says to or you're stuck, you come to a win that you can follow.
 
@@ -65,8 +80,18 @@ a win it names no move, puts back any cards in hand, and tells you to undo and a
 - Every night deals 24 cold cards in six piles of four, with six each of 1 and 8, 2 and 7, 3 and 6,
   and 4 and 5.
 - Every deal can be won, since a shuffle is kept only once the look-ahead has won it.
-- Play starts with the cards of the night that was asked for, or of the random one. A new deal has
-  the next night's number and cards.
+- Play starts with a game from the deal of the night that was asked for, if one was. `n` opens the
+  next night's number and cards.
+
+**The diary**
+- The diary in memory always has the night and the moves that are on the screen, and playing one
+  night changes no other night's game or best.
+- An unfinished night reopens just as it was left, with the warmth of every face and every layout
+  that undo goes back to. A night that's new or was left asleep opens at its deal.
+- Falling asleep gives a night a best of at most that many turns. A best only changes to the turns
+  of the game on the screen, played by the rules until no cards remain, and it never gets worse.
+- The bytes that are made for the file read back as the same diary, in the same order. Getting them
+  to the disk and back is only tested.
 
 ## Where the proofs stop
 They start at the player's actions, such as "undo" or "choose this pile", and end at the game's
@@ -75,8 +100,15 @@ a panic, or a search or a deal that never ends. Indexes, and that a card's two n
 checked at run time wherever the compiler can't prove them.
 
 ## What's only tested
-- That each key does its own action, once, and that `n` asks before it gives up a game. Whole games
-  are played by their keys against a model.
+- That each key does its own action, once, and that `n` asks before it gives up a game that isn't
+  saved. Whole games are played by their keys against a model.
+- That each change is saved before it's shown, and that the diary still opens with it after a kill,
+  a power cut or a failing disk. Those are simulated at each step of a save, and the built program is
+  also killed as it saves.
+- That a damaged file is noticed and left alone, and that only one copy has the diary at a time.
+- That a run starts from the diary in its file, and the diary's page: its order, its words and its
+  keys. Random play across nights and restarts is compared with a model.
+- That starting and playing stay quick with 1,000 nights, in the built program.
 - That keys leave the game alone while the window is too small to show it.
 - That the screen shows the game faithfully. After every key of those games, the title, the
   messages and each face's number and warmth are compared with the model. Colors, the highlight and
