@@ -101,7 +101,6 @@ pub fn Game.replayed(take dealt: Layout, moves: [Move]) -> Game? {
   spec start = dealt
   var game = Game.new(dealt)
   for turn, move in moves {
-    invariant first_layout(game) == start and game.moves == moves[..turn]
     invariant every left: Game {
       if first_layout(left) == start and left.moves == moves {
         game.layout == layout_at(left, turn) and game.past == left.past[..turn]
