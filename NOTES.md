@@ -9,8 +9,10 @@ None.
 3. Each face has its own warmth. It warms each turn that it's exposed and cools each turn that it's
    hidden, and nothing is ever laid on a face that's too warm.
 4. Undo puts everything back exactly, including the warmth of every face.
-5. I'm told that I'm stuck only when no legal move remains.
-6. A hint claims a win only after finding one, and says there's no way to win only if there's none.
+5. I'm told that I'm stuck only when no legal move remains. Turning the pillow is one, until it's
+   used.
+6. A hint claims a win only after finding one, and says there's no way to win only if there's none,
+   even by turning the pillow.
 7. Every deal can be won.
 8. A hint names a move, or picks up cards, only as the first move of a win that it has found.
 9. A hint's answer is never carried over to a layout that it isn't true of.
@@ -22,15 +24,26 @@ None.
 13. However the program stops, even if it's killed, the diary still opens, with all that I saw while
     it was saving.
 14. A night's best is a game that I really won, and it never gets worse.
+15. A game never has the pillow turned twice in it.
+16. Turning the pillow flips just the cards in hand, and moves no card to another pile.
 
 ## Other rules
 - Picking up, putting back and asking for a hint take no turn, so nothing warms.
 - The face that lands on top warms in that same turn.
-- A run can't be flipped where it lies. It has to go to another pile.
+- A run is flipped where it lies only by `t`, which turns the pillow. That takes a turn, and undoing
+  the turn gives it back. A night reopens with its pillow as it was left.
+- `t` takes no turn with empty hands, or once the pillow is used, and any cards stay in hand. It
+  does nothing when you're asleep. The "Holding" row offers it until it's used.
+- After the pillow is turned, a pile can grow too tall for the screen. The outlines on it, and then
+  its deepest cards, are then drawn two to a row, to be read from left to right. Such a card shows
+  its upper number and the warmth of both faces.
 - A refused run stays in hand, so that another pile can be tried.
 - Following the hints wins in as many moves as the first one said, which may not be the fewest.
-- A hint gives up after about 30,000 layouts, and then says to undo and ask again. It puts back any
-  cards in hand and undoes nothing itself, so you may still play on.
+- A hint saves the pillow. It searches again with it only if it has found that there's no win
+  without it. When that's the move to make, it picks up the cards and says to press `t`.
+- A hint gives up after about 30,000 layouts in either search, and then says to undo and ask again.
+  It puts back any cards in hand and undoes nothing itself, so you may still play on.
+- Every deal can be won without the pillow.
 - Asking for a hint again gives the same answer with no wait, until a turn is played or undone or
   a night is opened. Picking up, putting back and reading the diary in between make no difference.
 - A game that can't be won isn't called stuck while a move remains. Only a hint tells you.
@@ -43,7 +56,7 @@ None.
   was played, even if it was undone. Each turn, undo and change of night is saved before it's shown.
 - A night opens with empty hands and no hint, and says "Welcome back." if it's past turn 0. Opening
   one that was left asleep puts its row back to turn 0, and keeps its best.
-- A best counts with or without hints. The page counts a night as slept if it has one.
+- A best counts with or without hints or the pillow. The page counts a night as slept if it has one.
 - On the page, the mark stops at the ends, and the game's keys do nothing. A typed number comes
   before the mark. One above 4,294,967,295 is refused and cleared.
 - A missing or empty file is a new diary. Its folder is never made.
