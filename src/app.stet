@@ -17,6 +17,9 @@ pub type Notice =
   | empty_pile
   | refused(Move, Refusal)
   | drifted_off
+  | turned_pillow
+  | pillow_used
+  | empty_hands
   | undone
   | nothing_to_undo
   | hint(Outlook)
@@ -82,7 +85,7 @@ pub type App {
   claim every method { (old @trouble) is none or @trouble is not none }
 
   // Nothing else changes a card or takes a turn, and that covers actions that are added later.
-  claim every method except [choose, lay, undo, ask_for_new_deal, open, stop_saving] {
+  claim every method except [choose, turn_pillow, lay, undo, ask_for_new_deal, open, stop_saving] {
     @game == old @game
   }
 
@@ -94,9 +97,15 @@ pub type App {
   }
 
   // Putting a hint's cards back, or holding others, doesn't forget its win.
-  claim every method except [choose, lay, ask_for_hint, ask_for_new_deal, open, stop_saving] {
-    @plan == old @plan
-  }
+  claim every method except [
+    choose,
+    turn_pillow,
+    lay,
+    ask_for_hint,
+    ask_for_new_deal,
+    open,
+    stop_saving,
+  ] { @plan == old @plan }
 
   // Only a turn, an undo or opening a night forgets a hint's answer.
   claim every method except [ask_for_hint, open, stop_saving] {
@@ -191,7 +200,9 @@ pub fn App.stop_saving(edit self, trouble: Trouble) {
 
 // Picks up this pile's run, or lays the held cards on it, or puts them back if they came from it.
 pub fn App.choose(edit self, pile: PileIndex) {
-  claim if (old @held) is some(held) and layout.is_legal(old @game.layout, held.move_to(pile)) {
+  claim if (old @held) is some(held)
+      and held.from != pile
+      and layout.is_legal(old @game.layout, held.move_to(pile)) {
     game.is_played(old @game, held.move_to(pile), @game)
   } else {
     @game == old @game
@@ -207,6 +218,7 @@ pub fn App.choose(edit self, pile: PileIndex) {
   // Playing the plan's next move leaves the rest of it, whoever picked the cards up.
   spec planned = old @plan
   claim if (old @held) is some(held)
+      and held.from != pile
       and planned.first() == held.move_to(pile)
       and layout.is_legal(old @game.layout, held.move_to(pile)) {
     @plan == planned[1..]
@@ -226,8 +238,18 @@ fn App.pick_up(edit self, from: PileIndex) {
   (@held, @notice) = if count == 0 { (none, :empty_pile) } else { (Held { from, count }, none) }
 }
 
+// Flips the held cards where they lie, if the pillow hasn't been turned yet.
+pub fn App.turn_pillow(edit self) {
+  if @game.layout.is_clear() { return }
+  match @held {
+    _ if @game.layout.is_pillow_turned => @notice = :pillow_used
+    none => @notice = :empty_hands
+    some(held) => @lay(held.move_to(held.from))
+  }
+}
+
 fn App.lay(edit self, move: Move) {
-  @notice = none
+  @notice = if move.turns_pillow() { :turned_pillow } else { none }
   cards_before = @game.layout.card_count()
   if @game.play(move) is some(refusal) {
     @notice = :refused(move, refusal)

@@ -68,10 +68,10 @@ pub fn draw(edit frame: Frame, shown: Layout, held: Held?) {
   }
 }
 
-// The held cards as they would land on this pile, or nothing if they can't.
+// The held cards as this pile's letter would lay them on it, or nothing if it wouldn't.
 fn landing_cards(shown: Layout, held: Held?, to: PileIndex) -> List<Card> {
   hand = held else return []
-  if shown.refusal(hand.move_to(to)) is not none { return [] }
+  if to == hand.from or shown.refusal(hand.move_to(to)) is not none { return [] }
   cards.flip_block(shown.piles[hand.from].last_items(hand.count))
 }
 

@@ -17,6 +17,16 @@ test "a refused move takes no turn" {
   expect game == Game.new(layout_of("5 6"))
 }
 
+test "the pillow can be turned once, and only undoing that turn gives it back" {
+  (pillow, other) = (Move { from: 0, count: 1, to: 0 }, Move { from: 1, count: 1, to: 2 })
+  var game = Game.new(layout_of("5 6"))
+  expect game.play(pillow) is none and game.play(other) is none
+  expect game.play(pillow) == :pillow_used
+  expect game.undo() and game.play(pillow) == :pillow_used
+  expect game.undo() and game.play(pillow) is none
+  expect Game.replayed(layout_of("5 6"), [pillow, other, pillow]) is none
+}
+
 test "moves that the rules don't allow can't be replayed" {
   (there, back) = (Move { from: 0, count: 1, to: 2 }, Move { from: 2, count: 1, to: 0 })
   expect Game.replayed(layout_of("5 6"), [there, back])?.moves == [there, back]
@@ -25,7 +35,7 @@ test "moves that the rules don't allow can't be replayed" {
 
 // A model of the rules in README.md. Cards have identities here: card c has the faces 2c and
 // 2c + 1, whose numbers never move, and a pile lists the faces that point up.
-type Model { numbers: List<Int>, warmths: List<Int>, piles: List<List<Int>> }
+type Model { numbers: List<Int>, warmths: List<Int>, piles: List<List<Int>>, pillows: Int = 1 }
 
 fn other_face(face: Int) -> Int { face ^ 1 }
 
@@ -51,20 +61,24 @@ fn Model.descends(self, faces: [Int]) -> Bool {
 
 fn Model.after(self, move: Move) -> Model? {
   source = @piles[move.from]
-  if move.from == move.to or move.count == 0 or move.count > source.size { return none }
+  if move.count == 0 or move.count > source.size { return none }
   if not @descends(source.last_items(move.count)) { return none }
-  if @piles[move.to].last() is some(top) {
+  if move.from == move.to {
+    if @pillows == 0 { return none }
+  } else if @piles[move.to].last() is some(top) {
     if @warmths[top] >= 4 or not @descends([top, other_face(source[source.size - 1])]) {
       return none
     }
   }
 
-  var next = self
+  var next = self, landing = List<Int>()
+  if move.from == move.to { next.pillows -= 1 }
   for _ in 0..move.count {
     face = next.piles[move.from].pop() else panic("the run was counted")
-    next.piles[move.to].push(other_face(face))
+    landing.push(other_face(face))
   }
 
+  next.piles[move.to].append(landing)
   if next.piles[move.to].last_items(8).map(face => @numbers[face]) == [8, 7, 6, 5, 4, 3, 2, 1] {
     for _ in 0..8 { _ = next.piles[move.to].pop() }
   }

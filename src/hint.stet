@@ -103,6 +103,7 @@ fn search(start: Layout, budget: Size) -> Outlook {
 
       invariant every earlier in moves[..tried] { leads_to_a_node(nodes, current, earlier) }
 
+      if move.turns_pillow() { continue }
       next = current.after(move)
       key = fingerprint(next)
       prove if seen.has(key) { is_reached(nodes, next) } by {

@@ -1,5 +1,5 @@
 import random
-import ./samples { layout_of }
+import ./samples { layout_of, without_pillow }
 
 test "it finds a win in one move" {
   expect look_ahead(layout_of("8765 8765")) is :win([Move { count: 4, .. }])
@@ -11,7 +11,7 @@ test "it finds a way around a face that's too warm" {
 }
 
 test "there's no win when you're stuck, or when the cards can't make a run" {
-  expect look_ahead(layout_of("3* 7* 1 1 1 1 1")) == :no_win
+  expect look_ahead(without_pillow("3* 7* 1 1 1 1 1")) == :no_win
   expect look_ahead(layout_of("5 5")) == :no_win
 }
 
@@ -56,7 +56,7 @@ fn can_be_won(start: Layout) -> Bool? {
 test "it says that there's no win only if a plain search agrees" {
   var rng = random.new(1), lost_count = 0
   for _ in 0..60 {
-    var numbers = List.filled_by(16, at => at % 8 + 1), start = layout_of("")
+    var numbers = List.filled_by(16, at => at % 8 + 1), start = without_pillow("")
     rng.shuffle(edit numbers)
     for at, number in numbers { start.piles[at % 7].push(Card.showing(number)) }
     for edit pile in start.piles { pile[pile.size - 1].up.warmth = rng.between(2, 4) }

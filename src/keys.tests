@@ -24,6 +24,7 @@ type Model {
   notice: Text = "",  // How the message about the last key begins, if there is one.
   is_reading_rules: Bool = false,
   is_saving: Bool,
+  pillow_turn: Int? = none,  // The turn on which the pillow was turned.
 }
 
 fn Model.now(self) -> Layout { @layouts[@layouts.size - 1] }
@@ -36,8 +37,10 @@ fn Model.press(edit self, key: Str, shown: Frame) {
     "?" => @is_reading_rules = true
     "u" => {
       (@held, @notice) = (none, if @layouts.size > 1 { "You roll" } else { "There's nothing to" })
+      if @pillow_turn == @layouts.size - 1 { @pillow_turn = none }
       if @layouts.size > 1 { _ = @layouts.pop() }
     }
+    "t" => if not @now().is_clear() { @turn_pillow() }
     "n" => if @is_saving or @layouts.size == 1 or @now().is_clear() or @notice == asks_again {
       self = Model {
         night: @night + 1,
@@ -78,16 +81,31 @@ fn Model.choose(edit self, pile: Int) {
 
   move = Move { from: hand.from, count: hand.count, to: pile }
   match now.refusal(move) {
-    some(:same_pile) => (@held, @notice) = (none, "")
+    _ if pile == hand.from => (@held, @notice) = (none, "")
     some(:too_warm) => @notice = "Pile {Char(letters[pile])} is too warm"
     some(:wrong_number) => @notice = "Not on {Char(letters[pile])}."
-    some(:not_a_run) => panic("only a run can be held")
-    none => {
-      @layouts.push(now.after(move))
-      has_drifted = @now().card_count() < now.card_count()
-      (@held, @notice) = (none, if has_drifted { "A whole run drifts off" } else { "" })
-    }
+    some(:not_a_run | :pillow_used) => panic("only a run can be held, and it goes to another pile")
+    none => @play(move, "")
   }
+}
+
+fn Model.turn_pillow(edit self) {
+  if @pillow_turn is not none {
+    @notice = "You've already turned the pillow tonight."
+  } else if @held is some(hand) {
+    @pillow_turn = @layouts.size
+    @play(Move { from: hand.from, count: hand.count, to: hand.from }, "You turn the pillow over.")
+  } else {
+    @notice = "Pick up some cards first."
+  }
+}
+
+fn Model.play(edit self, move: Move, notice: Str) {
+  now = @now()
+  expect now.refusal(move) is none
+  @layouts.push(now.after(move))
+  has_drifted = @now().card_count() < now.card_count()
+  (@held, @notice) = (none, if has_drifted { "A whole run drifts off" } else { notice })
 }
 
 // A hint that found a win has to name a legal move and pick up its cards. Any other has to send the
@@ -138,10 +156,28 @@ fn Model.next_key(self, edit rng: random.Rng) -> Text {
   if rng.below(40) == 0 or (@notice == asks_again and rng.below(3) == 0) { return "n" }
   moves = @now().legal_moves().filter(move => @held is none or @held?.from == move.from)
   if rng.below(3) > 0 and rng.choice(moves) is some(move) {
+    if @held is not none and move.to == move.from { return "t" }
     return "{Char(letters[if @held is none { move.from } else { move.to }])}"
   }
 
-  keys: List<Text> = ["a", "b", "c", "d", "e", "f", "g", "u", "h", "?", "x", up, down, down, escape]
+  keys: List<Text> = [
+    "a",
+    "b",
+    "c",
+    "d",
+    "e",
+    "f",
+    "g",
+    "t",
+    "u",
+    "h",
+    "?",
+    "x",
+    up,
+    down,
+    down,
+    escape,
+  ]
   keys[rng.below(keys.size)]
 }
 
@@ -182,6 +218,9 @@ test "after every key, the screen shows what the model says" {
     "You're stuck",
     "You're asleep",
     "A whole run",
+    "You turn",
+    "You've already",
+    "Pick up some",
     "You roll",
     "There's nothing to",
     "There's nothing there",

@@ -7,12 +7,15 @@ pub const pile_count = 7
 
 pub type PileIndex = Int where 0 <= it < pile_count
 
-pub data Layout { piles: [List<Card>; pile_count] }
+pub data Layout { piles: [List<Card>; pile_count], is_pillow_turned: Bool = false }
 
-// Takes the top `count` cards of one pile, flips them as a block and lays them on another.
+// Takes the top `count` cards of one pile, flips them as a block and lays them on a pile.
 pub data Move { from: PileIndex, count: Size, to: PileIndex }
 
-pub type Refusal = same_pile | not_a_run | wrong_number | too_warm
+// Whether the cards land back on their own pile, which they may do once in a game.
+pub fn Move.turns_pillow(self) -> Bool { @from == @to }
+
+pub type Refusal = pillow_used | not_a_run | wrong_number | too_warm
 
 pub type Status = awake | stuck | asleep
 
@@ -20,21 +23,25 @@ pub type Status = awake | stuck | asleep
 pub spec fn is_legal(layout: Layout, move: Move) -> Bool {
   source = layout.piles[move.from]
   target = layout.piles[move.to]
-  move.from != move.to
-    and move.count >= 1
+  move.count >= 1
     and cards.ends_in_run(source, move.count)
-    and (target.size == 0
-      or (target[target.size - 1].up.number == source[source.size - 1].down.number + 1
-        and target[target.size - 1].up.warmth < 4))
+    and if move.from == move.to {
+      not layout.is_pillow_turned
+    } else {
+      target.size == 0
+        or (target[target.size - 1].up.number == source[source.size - 1].down.number + 1
+          and target[target.size - 1].up.warmth < 4)
+    }
 }
 
 // Returns why the move isn't allowed, or none if it is.
 pub fn Layout.refusal(self, move: Move) -> Refusal? {
   claim (result is none) == is_legal(self, move)
 
-  if move.from == move.to { return :same_pile }
+  if move.turns_pillow() and @is_pillow_turned { return :pillow_used }
   source = @piles[move.from]
   if not (1 <= move.count <= cards.run_length(source)) { return :not_a_run }
+  if move.turns_pillow() { return none }
   top = @piles[move.to].last() else return none
   if top.up.number != source[source.size - 1].down.number + 1 { return :wrong_number }
   if top.up.warmth == cards.too_warm { return :too_warm }
@@ -127,9 +134,9 @@ pub spec fn is_rearranged(a: Layout, b: Layout) -> Bool { is_permutation(a.piles
 spec fn after_landing(layout: Layout, move: Move, at: PileIndex) -> [Card] {
   source = layout.piles[move.from]
   cut = (source.size - move.count).clamp(0, source.size)
-  if at == move.from { return source[..cut] }
-  if at != move.to { return layout.piles[at] }
-  layout.piles[at] + source[cut..].reversed().map(card => Card { up: card.down, down: card.up })
+  left = if at == move.from { source[..cut] } else { layout.piles[at][..] }
+  if at != move.to { return left }
+  left + source[cut..].reversed().map(card => Card { up: card.down, down: card.up })
 }
 
 // The same pile, without a whole run that the move completed.
@@ -140,9 +147,10 @@ spec fn after_drifting(layout: Layout, move: Move, at: PileIndex) -> [Card] {
 
 // Whether `after` is what the move makes of `before`, card for card and face for face.
 pub spec fn is_after(before: Layout, move: Move, after: Layout) -> Bool {
-  every at in 0..pile_count {
-    cards.is_a_turn_later(after_drifting(before, move, at), after.piles[at])
-  }
+  after.is_pillow_turned == (before.is_pillow_turned or move.from == move.to)
+    and every at in 0..pile_count {
+      cards.is_a_turn_later(after_drifting(before, move, at), after.piles[at])
+    }
 }
 
 // Plays one turn: the run moves, a whole run drifts off, and then every face warms or cools.
@@ -169,11 +177,12 @@ pub fn Layout.after(take self, move: Move) -> Layout {
   next.land(move)
   cards.drift_off(edit next.piles[move.to])
   next.pass_turn()
+  if move.turns_pillow() { next.is_pillow_turned = true }
   next
 }
 
 fn Layout.land(edit self, move: Move) {
-  proved require move.from != move.to and move.count <= @piles[move.from].size
+  proved require move.count <= @piles[move.from].size
   claim every at in 0..pile_count { @piles[at] == after_landing(old self, move, at) }
 
   block = @piles[move.from].split_off(@piles[move.from].size - move.count)

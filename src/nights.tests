@@ -82,7 +82,8 @@ fn fall_asleep(edit app: App, edit model: Model) {
 fn play_at_random(edit app: App, edit model: Model, edit rng: random.Rng) {
   move = rng.choice(app.game.layout.legal_moves()) else return
   spare = cards.run_length(app.game.layout.piles[move.from]) - move.count
-  _ = press(edit app, "{letter(move.from)}{"\x1b[B".repeat(spare)}{letter(move.to)}")
+  last_key = if move.to == move.from { 't' } else { letter(move.to) }
+  _ = press(edit app, "{letter(move.from)}{"\x1b[B".repeat(spare)}{last_key}")
   model.play(move)
 }
 

@@ -122,13 +122,28 @@ test "an unfinished night reopens as it was left, however the run ended" with sc
 test "n leaves a night without asking, and the page leads back to it" with scenarios {
   on_a_machine(() => {
     run = start("--night 1")
-    stuck = press(run, "bg").prompt
+    stuck = press(run, "bgdt").prompt
     expect stuck.starts_with("You're stuck")
     expect press(run, "n") == Shown { title: "night 2 · turn 0 · 24 cards" }
-    expect page_after(run, "l") == ["1 night, 0 slept", "▸ night 1 · turn 1 · 24 cards"]
+    expect page_after(run, "l") == ["1 night, 0 slept", "▸ night 1 · turn 2 · 24 cards"]
     expect press(run, "\r")
-      == Shown { title: "night 1 · turn 1 · 24 cards", notice: "Welcome back.", prompt: stuck }
-    expect press(run, "uh").notice == "Found a win in 27 moves. Lay 1 card from e on b."
+      == Shown { title: "night 1 · turn 2 · 24 cards", notice: "Welcome back.", prompt: stuck }
+    expect press(run, "uuh").notice == "Found a win in 27 moves. Lay 1 card from e on b."
+  })
+}
+
+test "a pillow that was turned stays turned after a kill, until it's undone" with scenarios {
+  on_a_machine(() => {
+    first = start("--night 1")
+    _ = press(first, "at")
+    left = picture_on(frame_of(first))
+    first.signal(:kill)
+
+    second = start("")
+    expect shown(second) == Shown { title: "night 1 · turn 1 · 24 cards", notice: "Welcome back." }
+    expect picture_on(frame_of(second)) == left
+    expect press(second, "bt").notice == "You've already turned the pillow tonight."
+    expect press(second, "udt").notice == "You turn the pillow over."
   })
 }
 

@@ -21,6 +21,9 @@ pub fn layout_of(text: Str) -> Layout {
   made
 }
 
+// Like `layout_of`, in a game whose pillow has been turned.
+pub fn without_pillow(text: Str) -> Layout { Layout { ..layout_of(text), is_pillow_turned: true } }
+
 // Writes the piles as `layout_of` reads them.
 pub fn text_of(shown: Layout) -> Text {
   shown.piles

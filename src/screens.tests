@@ -43,6 +43,7 @@ fn edge_of(card: Card) -> Text {
 // The held cards as they would land, last card first and the other way up.
 fn outlines_on(shown: Layout, held: Held?, to: Int) -> List<Text> {
   hand = held else return []
+  if to == hand.from { return [] }
   if shown.refusal(Move { from: hand.from, count: hand.count, to }) is not none { return [] }
   source = shown.piles[hand.from]
   List.filled_by(hand.count, at => {

@@ -50,6 +50,7 @@ fn handle_keys(edit app: App) {
   if ui.is_pressed(:up) { app.change_count(1) }
   if ui.is_pressed(:down) { app.change_count(-1) }
   if ui.is_pressed(:escape) { app.put_back() }
+  if ui.is_pressed(:char('t')) { app.turn_pillow() }
   if ui.is_pressed(:char('u')) { app.undo() }
   if ui.is_pressed(:char('h')) { app.ask_for_hint() }
   if ui.is_pressed(:char('n')) { app.ask_for_new_deal() }

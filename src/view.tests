@@ -1,7 +1,7 @@
 import random
 import ./cards { Card, Face }
 import ./deal { Night }
-import ./samples { game_of, layout_of }
+import ./samples { game_of, layout_of, without_pillow }
 import ./screens { picture_of, picture_on }
 
 const up = "\x1b[A"
@@ -135,8 +135,9 @@ test "each u takes back one turn" {
 }
 
 test "it says when you're stuck or asleep" {
-  expect screen_after("3* 7* 1 1 1 1 1", "").contains("You're stuck")
-  expect not screen_after("3* 7 1 1 1 1 1", "").contains("stuck")
+  expect screen_after("3* 7* 1 1 1 1 8", "gt").contains("You're stuck")
+  expect not screen_after("3* 7 1 1 1 1 8", "gt").contains("stuck")
+  expect not screen_after("3* 7* 1 1 1 1 1", each("", "atu")).contains("stuck")
   expect screen_after("8765 8765", "ab").contains("You're asleep, after 1 turn.")
 }
 
@@ -260,8 +261,9 @@ test "undoing when a hint gives up leads to sleep, and not around in a circle" {
 }
 
 test "there's no hint once the game has ended" {
-  piles = each("", "3* 7* 1 1 1 1 1")
-  expect screen_after(piles, "h") == screen_after(piles, "")
+  var app = App.new(1, each(layout_of(""), without_pillow("3* 7* 1 1 1 1 1")))
+  before = press(edit app, "")
+  expect press(edit app, "h") == before
 }
 
 // Like `screen_after`, while nothing is being saved.
@@ -303,7 +305,7 @@ test "whatever keys are pressed, no card is lost and the messages are true and f
   choices: List<u8>,
 ) {
   set_time_limit(120s)  // Each hint is a search.
-  keys = ["a", "b", "c", "d", "e", "f", "g", "u", "h", "?", up, down, "\x1b"]
+  keys = ["a", "b", "c", "d", "e", "f", "g", "t", "u", "h", "?", up, down, "\x1b"]
   var app = App.new(1, layout_of("8765 13 8765 27 36 45"))
   for choice in choices.first_items(40) {
     shown = press(edit app, keys[choice % keys.size])
