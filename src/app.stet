@@ -351,7 +351,7 @@ pub proof fn hints_count_down(app: App, moves: List<Move>) {
 
 fn followed_and_asked_again(app: App, move: Move) -> App {
   var changed = app
-  changed.choose(move.to)
+  if move.turns_pillow() { changed.turn_pillow() } else { changed.choose(move.to) }
   changed.ask_for_hint()
   changed
 }

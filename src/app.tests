@@ -5,7 +5,7 @@ import ./samples { game_of, layout_of }
 fn follow_hint(edit app: App) -> Int {
   app.ask_for_hint()
   some(:hint(:win(moves))) = copy app.notice else panic("it found no win")
-  app.choose(moves[0].to)
+  if moves[0].turns_pillow() { app.turn_pillow() } else { app.choose(moves[0].to) }
   moves.size
 }
 

@@ -23,7 +23,8 @@ spec fn is_new(card: Card) -> Bool {
   cards.adds_up_to_nine(card) and card.up.warmth == 0 and card.down.warmth == 0
 }
 
-// Shuffles again until the look-ahead finds a win.
+// Shuffles again until the look-ahead finds a win. One that needs the pillow doesn't count, or
+// nights would lose the cards that they had before there was one.
 pub fn for_night(night: Night) -> Layout {
   claim is_a_deal(result)
   claim any moves: List<layout.Move> { hint.wins(result, moves) }
@@ -34,7 +35,7 @@ pub fn for_night(night: Night) -> Layout {
   var rng = random.new(night)
   loop {
     dealt = shuffled(edit rng)
-    if hint.look_ahead(dealt) is :win(_) { return dealt }
+    if hint.finds_plain_win(dealt) { return dealt }
   }
 }
 

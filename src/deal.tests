@@ -26,3 +26,8 @@ test "a night keeps its deal where the search only just finds a win, or gives up
 
   expect text_of(for_night(night)) == piles
 }
+
+test "a night keeps its deal where its first shuffle could be won only with the pillow" {
+  expect text_of(for_night(743)) == "4126 2123 6125 5613 8384 4274 -"
+  expect text_of(for_night(829)) == "2372 1764 6382 5416 1155 1265 -"
+}

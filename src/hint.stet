@@ -13,7 +13,7 @@ pub fn Outlook.next_move(self) -> Move? {
   if self is :win(moves) { moves.first() } else { none }
 }
 
-// How many layouts a search may keep. It runs between two keys, so it has to be quick.
+// How many layouts a search may keep. A hint runs between two keys, so it has to be quick.
 pub const usual_budget = 30_000
 
 // Whether each move is legal in its turn, and the last one leaves no cards. A turn that runs out of
@@ -46,16 +46,26 @@ pub fn replays_to_win(start: Layout, moves: [Move]) -> Bool {
   current.is_clear()
 }
 
+// A win that saves the pillow comes first. The pillow is tried only if there's no such win.
 pub fn look_ahead(start: Layout, budget: Size = usual_budget) -> Outlook {
   claim if result is :win(moves) { wins(start, moves) }
   claim if result is :no_win { is_lost(start) }
 
-  outlook = search(start, budget)
+  var outlook = search(start, budget, saves_pillow: true)
+  if outlook is :no_win and not start.is_pillow_turned {
+    outlook = search(start, budget, saves_pillow: false)
+  }
+
   if outlook is :win(moves) and not replays_to_win(start, moves) {
     panic("the search's moves don't win")
   }
 
   outlook
+}
+
+// Whether the look-ahead wins without turning the pillow.
+pub fn finds_plain_win(start: Layout) -> Bool {
+  search(start, usual_budget, saves_pillow: true) is :win(_)
 }
 
 // A layout that the search has reached, with the node and the move that led to it.
@@ -75,9 +85,9 @@ spec fn grows_from(start: Layout, nodes: [Node]) -> Bool {
 }
 
 // A best-first search, so its wins are short but may not be the shortest.
-fn search(start: Layout, budget: Size) -> Outlook {
+fn search(start: Layout, budget: Size, saves_pillow: Bool) -> Outlook {
   claim if result is :win(moves) { wins(start, moves) }
-  claim if result is :no_win { is_lost(start) }
+  claim if result is :no_win and (start.is_pillow_turned or not saves_pillow) { is_lost(start) }
 
   if start.is_clear() { return :win([]) }
   var nodes: List<Node> = [Node { layout: start, turns: 0, origin: none }]
@@ -103,7 +113,7 @@ fn search(start: Layout, budget: Size) -> Outlook {
 
       invariant every earlier in moves[..tried] { leads_to_a_node(nodes, current, earlier) }
 
-      if move.turns_pillow() { continue }
+      if saves_pillow and move.turns_pillow() { continue }
       next = current.after(move)
       key = fingerprint(next)
       prove if seen.has(key) { is_reached(nodes, next) } by {
@@ -155,15 +165,18 @@ fn untidiness(current: Layout) -> Int {
   total
 }
 
-// Equal for two layouts only if they have the same piles, with the same warmth, in any order.
-fn fingerprint(current: Layout) -> List<u8> {
+data Fingerprint { piles: List<u8>, is_pillow_turned: Bool }
+
+// Equal for two layouts only if they have the same pillow and the same piles, with the same warmth,
+// in any order.
+fn fingerprint(current: Layout) -> Fingerprint {
   claim is_fingerprint_of(result, current)
 
   var piles = current.piles.map(pile => pile.flat_map(card_bytes))
   spec unsorted = piles
   piles.sort()
   proof joined_piles_are_a_fingerprint(current, unsorted, piles)
-  piles.join([0])
+  Fingerprint { piles: piles.join([0]), is_pillow_turned: current.is_pillow_turned }
 }
 
 // Neither byte is 0, which separates the piles.

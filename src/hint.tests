@@ -15,6 +15,16 @@ test "there's no win when you're stuck, or when the cards can't make a run" {
   expect look_ahead(layout_of("5 5")) == :no_win
 }
 
+test "it turns the pillow only if there's no win without it" {
+  expect look_ahead(layout_of("88765432")) is :win(moves)
+    and moves.all(move => move.from != move.to)
+
+  piles = "5563 318 8248 2645 7874 6228 3"
+  expect look_ahead(without_pillow(piles)) == :no_win
+  expect look_ahead(layout_of(piles)) is :win(rescue)
+    and rescue.count(move => move.from == move.to) == 1
+}
+
 test "a search that gives up claims nothing, and offers no move" {
   start = layout_of("1357 2468 8642 7531")
   outlook = look_ahead(start, each(0, 1, 20))
@@ -29,11 +39,12 @@ test "a replay refuses moves that stop short or break a rule" {
   expect not replays_to_win(layout_of("8765 8765"), [finish, finish])
 }
 
-test "layouts that differ only in warmth, or in where a pile ends, are told apart" {
+test "layouts that differ only in warmth, in the pillow or in where a pile ends are told apart" {
   var warm_underneath = layout_of("5")
   warm_underneath.piles[0][0].down.warmth = 1
   expect fingerprint(layout_of("5")) != fingerprint(warm_underneath)
   expect fingerprint(layout_of("5")) != fingerprint(layout_of("5*"))
+  expect fingerprint(layout_of("5")) != fingerprint(without_pillow("5"))
   expect fingerprint(layout_of("12 3")) != fingerprint(layout_of("1 23"))
   expect fingerprint(layout_of("12 3")) == fingerprint(layout_of("3 - 12"))
 }
@@ -55,11 +66,15 @@ fn can_be_won(start: Layout) -> Bool? {
 
 test "it says that there's no win only if a plain search agrees" {
   var rng = random.new(1), lost_count = 0
+
+  // Few layouts are lost while there's a pillow to turn, unless every exposed face is too warm.
+  (empty, coolest, fewest_lost) =
+    each((without_pillow(""), 2, 5), (layout_of(""), 2, 1), (layout_of(""), 4, 5))
   for _ in 0..60 {
-    var numbers = List.filled_by(16, at => at % 8 + 1), start = without_pillow("")
+    var numbers = List.filled_by(16, at => at % 8 + 1), start = copy empty
     rng.shuffle(edit numbers)
     for at, number in numbers { start.piles[at % 7].push(Card.showing(number)) }
-    for edit pile in start.piles { pile[pile.size - 1].up.warmth = rng.between(2, 4) }
+    for edit pile in start.piles { pile[pile.size - 1].up.warmth = rng.between(coolest, 4) }
 
     is_lost = look_ahead(start, 500) is :no_win
     if can_be_won(start) is some(is_winnable) { expect is_lost == not is_winnable }
@@ -69,5 +84,5 @@ test "it says that there's no win only if a plain search agrees" {
     }
   }
 
-  expect lost_count >= 5
+  expect lost_count >= fewest_lost
 }

@@ -118,8 +118,14 @@ fn Model.read_hint(edit self, said: Str) {
     return
   }
 
-  [count, _, "from", from, "on", to] =
-    said.words().list().last_items(6) else panic("it says {said}")
+  (count, from, to) = match said.words().list()[6..] {
+    ["Lay", number, _, "from", source, "on", target] if source[0] != target[0] =>
+      (number, source, target)
+    ["Turn", "the", "pillow", "on", number, _, "of", "pile", pile, "with", "t."] =>
+      (number, pile, pile)
+    else => panic("it says {said}")
+  }
+
   move = Move {
     from: from[0] - 'a',
     count: count.to_int() else panic("it says {said}"),

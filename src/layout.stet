@@ -127,8 +127,10 @@ pub fn Layout.status(self) -> Status {
   :stuck
 }
 
-// Whether the layouts have the same piles, with the same warmth, in any order.
-pub spec fn is_rearranged(a: Layout, b: Layout) -> Bool { is_permutation(a.piles, b.piles) }
+// Whether the layouts have the same pillow and the same piles, with the same warmth, in any order.
+pub spec fn is_rearranged(a: Layout, b: Layout) -> Bool {
+  a.is_pillow_turned == b.is_pillow_turned and is_permutation(a.piles, b.piles)
+}
 
 // The pile at `at` once the run has landed.
 spec fn after_landing(layout: Layout, move: Move, at: PileIndex) -> [Card] {

@@ -70,7 +70,7 @@ fn fall_asleep(edit app: App, edit model: Model) {
   while not app.game.layout.is_clear() {
     app.ask_for_hint()
     if copy app.notice is some(:hint(:win(moves))) {
-      app.choose(moves[0].to)
+      if moves[0].turns_pillow() { app.turn_pillow() } else { app.choose(moves[0].to) }
       model.play(moves[0])
     } else {
       app.undo()

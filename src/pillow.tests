@@ -100,3 +100,36 @@ test "t does nothing once you're asleep, whether or not the pillow was turned" {
   before = copy app
   expect press(edit app, "t").notice == drifted and app == before
 }
+
+test "a hint says to turn the pillow when only that can win, and counts down to sleep" {
+  var app = opened(1)
+  expect press(edit app, "bg") == Shown { title: "night 1 · turn 1 · 24 cards" }
+  expect press(edit app, "h").notice
+    == "Found a win in 31 moves. Turn the pillow on 1 card of pile a, with t."
+  for left in reverse 1..=31 {
+    hint = press(edit app, "h").notice
+    expect hint.starts_with("Found a win in {left} move")
+    _ = press(edit app, hint.last_bytes(2)[..1])
+  }
+
+  expect press(edit app, "").prompt == "You're asleep, after 32 turns. Good night."
+  expect app.diary.best(1) == 32
+}
+
+test "a hint's answer doesn't outlast turning the pillow, or undoing that" {
+  var app = opened(1), never_asked = opened(1)
+  first = press(edit app, "bgh")
+  second = press(edit app, "aeth")
+  expect second == press(edit never_asked, "bgeth") and second.notice != first.notice
+  expect press(edit app, "uh") == first
+}
+
+test "a hint says that there's no way to win only once it has tried the pillow" {
+  (night, keys, said) = each(
+    (u32(13), "bgh", "There's no way to win from here. Undo, and ask again."),
+    (1732, "cgfah", "No win in sight, but there may be one. Undo, and ask again."),
+  )
+
+  var app = opened(night)
+  expect press(edit app, keys).notice == said and app.held is none
+}

@@ -70,15 +70,19 @@ fn advice(outlook: Outlook) -> Text {
   claim result.starts_with("There's no way to win") == (outlook is :no_win)
 
   match outlook {
-    :win(moves) =>
-      "Found a win in {moves.size.with_noun("move", "moves")}. Lay {describe(moves[0])}."
+    :win(moves) => "Found a win in {moves.size.with_noun("move", "moves")}. {instruction(moves[0])}"
     :no_win => "There's no way to win from here. Undo, and ask again."
     :unsure => "No win in sight, but there may be one. Undo, and ask again."
   }
 }
 
-fn describe(move: Move) -> Text {
-  "{move.count.with_noun("card", "cards")} from {letter(move.from)} on {letter(move.to)}"
+fn instruction(move: Move) -> Text {
+  run = move.count.with_noun("card", "cards")
+  if move.turns_pillow() {
+    return "Turn the pillow on {run} of pile {letter(move.from)}, with t."
+  }
+
+  "Lay {run} from {letter(move.from)} on {letter(move.to)}."
 }
 
 fn refusal(current: Layout, move: Move, reason: Refusal) -> Text {

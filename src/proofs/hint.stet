@@ -2,9 +2,10 @@
 part of hint
 
 // Reads a fingerprint back, as far as each pile's bytes.
-spec fn is_fingerprint_of(key: [u8], current: Layout) -> Bool {
+spec fn is_fingerprint_of(key: Fingerprint, current: Layout) -> Bool {
   opaque
-  is_permutation(key.parts(0), current.piles.map(pile => pile_bytes(pile)))
+  key.is_pillow_turned == current.is_pillow_turned
+    and is_permutation(key.piles.parts(0), current.piles.map(pile => pile_bytes(pile)))
 }
 
 spec fn pile_bytes(pile: [Card]) -> [u8] {
@@ -22,7 +23,7 @@ spec fn face_byte(face: cards.Face) -> u8 { u8(face.number * 16 + face.warmth) }
 proof fn joined_piles_are_a_fingerprint(current: Layout, unsorted: [[u8]], sorted: [[u8]]) {
   require unsorted.size == layout.pile_count, is_permutation(sorted, unsorted)
   require every at, pile in current.piles { unsorted[at] == pile.flat_map(card_bytes) }
-  claim is_fingerprint_of(sorted.join([0]), current)
+  claim is_permutation(sorted.join([0]).parts(0), current.piles.map(pile => pile_bytes(pile)))
 
   prove every at, pile in current.piles { unsorted[at] == pile_bytes(pile) } by {
     flat_map_gives_pile_bytes(pile)
@@ -52,7 +53,7 @@ proof fn bytes_keep_count(piles: [List<Card>], pile: List<Card>) {
 }
 
 // The search skips a layout only if it has seen one with the same piles.
-proof fn fingerprints_tell_layouts_apart(key: [u8], a: Layout, b: Layout) {
+proof fn fingerprints_tell_layouts_apart(key: Fingerprint, a: Layout, b: Layout) {
   require is_fingerprint_of(key, a), is_fingerprint_of(key, b)
   claim layout.is_rearranged(a, b)
 
@@ -68,7 +69,7 @@ spec fn none_is_clear(nodes: [Node]) -> Bool {
   every node in nodes { not node.layout.is_clear() }
 }
 
-spec fn are_fingerprints(seen: Set<List<u8>>, nodes: [Node]) -> Bool {
+spec fn are_fingerprints(seen: Set<Fingerprint>, nodes: [Node]) -> Bool {
   every key in seen {
     any node in nodes { is_fingerprint_of(key, node.layout) }
   }
@@ -144,7 +145,7 @@ proof fn move_stays_among_nodes(nodes: [Node], current: Layout, move: Move, alik
   }
 }
 
-proof fn seen_is_reached(seen: Set<List<u8>>, nodes: [Node], key: List<u8>, current: Layout) {
+proof fn seen_is_reached(seen: Set<Fingerprint>, nodes: [Node], key: Fingerprint, current: Layout) {
   require are_fingerprints(seen, nodes), seen.has(key), is_fingerprint_of(key, current)
   claim is_reached(nodes, current)
 
