@@ -154,6 +154,7 @@ fn Model.check(self, shown: Frame) {
 
   expect lines[16].starts_with(@notice) and lines[16].is_blank() == @notice.is_empty()
   expect lines[17].starts_with(@prompt())
+  expect lines[17].contains(" t ") == (@prompt().starts_with("Holding") and @pillow_turn is none)
   if card_count > 0 { expect picture_on(shown) == picture_of(now, @held) }
 }
 

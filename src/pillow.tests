@@ -40,6 +40,15 @@ test "t flips the cards in hand where they lie, and takes a turn" {
   expect app.game.layout.piles.filter_map(each => each.last()?.up.warmth) == [1, 1, 1, 1, 1, 1]
 }
 
+test "the row that begins Holding offers t until it's used" {
+  var app = opened(1)
+  offer = "Letter to lay, t to turn, ↑↓ more/fewer, Esc to put back."
+  expect press(edit app, "a").prompt == "Holding 1 card. {offer}"
+  expect press(edit app, "tb").prompt
+    == "Holding 1 card. Letter to lay, ↑↓ for more or fewer, Esc to put back."
+  expect press(edit app, "ud").prompt == "Holding 1 card. {offer}"
+}
+
 test "t flips as many cards as are held" {
   (keys, expected) = each(("c", "7 8 6 5"), ("ct", "7 8 4 3"), ("c{down}t", "7 8 6 4"))
   var app = opened(3)
@@ -88,7 +97,8 @@ test "a whole run that the pillow completes drifts off" {
   var app = opened(157)
   _ = press(edit app, "bdecdc")
   expect pile(app, 'c') == "2 3 8 8 7 6 5 4 3 2"
-  expect press(edit app, "c").prompt.starts_with("Holding 7 cards.")
+  expect press(edit app, "c").prompt
+    == "Holding 7 cards. Letter to lay, t to turn, ↑↓ more/fewer, Esc to put back."
   expect press(edit app, "t") == Shown { title: "night 157 · turn 4 · 16 cards", notice: drifted }
   expect pile(app, 'c') == "2 3"
 }

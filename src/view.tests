@@ -298,6 +298,7 @@ test "when nothing is being saved, it says why once, and the title goes on sayin
 test "the rules fit, and the key that closes them does nothing else" {
   shown = screen_after("65 5", "?")
   expect words.rules.lines().all(line => shown.contains(line))
+  expect shown.contains("Once a night, t flips the cards in hand") and shown.contains("t  pillow")
   expect screen_after("65 5", each("?a", "??", "?\x1b", "?n")) == screen_after("65 5", "")
 }
 

@@ -119,8 +119,17 @@ pub fn prompt(app: App) -> Text {
     :stuck => "You're stuck, with no legal move left. Press u to undo, or n for a new deal."
     :awake => match app.held {
       none => "Press a pile's letter to pick up its run."
-      some(held) => "Holding {held.count.with_noun("card", "cards")}. Letter to lay, ↑↓ for more or fewer, Esc to put back."
+      some(held) =>
+        "Holding {held.count.with_noun("card", "cards")}. {keys_for_held(app.game.layout)}"
     }
+  }
+}
+
+fn keys_for_held(current: Layout) -> Str {
+  if current.is_pillow_turned {
+    "Letter to lay, ↑↓ for more or fewer, Esc to put back."
+  } else {
+    "Letter to lay, t to turn, ↑↓ more/fewer, Esc to put back."
   }
 }
 
@@ -128,19 +137,19 @@ pub const rules = """
   Clear the bed to fall asleep. A whole run, from 8 down to 1, drifts off.
 
   FACES   A card's two numbers add up to 9. Its underside is in parentheses.
-
   MOVES   Pick up a run that counts down by one, or the end of one. It flips
           as a block, so 7 6 5 lands as 4 3 2. It goes on the next number
           up, here a 5, or on any empty pile.
           A shortcut: two piles fit if their exposed numbers add up to 10.
-
+  PILLOW  Once a night, t flips the cards in hand where they lie, whatever
+          is under them, so 6 5 becomes 4 3. It takes a turn, like any move.
   WARMTH  Each turn, exposed faces warm by one step and hidden faces cool.
               cold ─    cool ▂    mild ▄    warm ▆    too warm █
           Nothing can be laid on a face that's too warm, but you can still
           move it, and so turn it to its cool side.
 
   KEYS    a-g  pick up from a pile, then lay on another   u  undo   l  diary
-          ↑ ↓  hold more or fewer cards                   h  hint
+          ↑ ↓  hold more or fewer cards                   h  hint   t  pillow
           Esc  put them back                              n  new deal
   """
 
