@@ -8,8 +8,8 @@ const card_width = 10
 
 pub const width = layout.pile_count * (card_width + 1) - 1
 
-// A row of letters, and then the tallest pile: four dealt cards with seven more shown landing on
-// them. The exposed card takes two extra rows.
+// A row of letters, and then four dealt cards with seven more shown landing on them. The exposed
+// card takes two extra rows. Only turning the pillow lets a pile grow taller, to 16 cards.
 pub const height = 1 + 4 + 7 + 2
 
 data Heat { word: Str, gauge: Str, color: Color }
@@ -47,12 +47,20 @@ pub fn draw(edit frame: Frame, shown: Layout, held: Held?) {
       dim: held is not none and not is_marked,
     })
 
-    var row = 1
+    // What's too tall is drawn two to a row: the outlines, and then the deepest cards.
+    excess = max(1 + pile.size + 2 + landing.size - height, 0)
+    landing_pairs = min(excess, landing.size / 2)
+    pile_pairs = excess - landing_pairs
     for depth, card in pile {
-      draw_edge(edit frame, column, row, card, is_held: depth >= pile.size - held_count)
-      row += 1
+      is_held = depth >= pile.size - held_count
+      if depth < 2 * pile_pairs {
+        draw_narrow_edge(edit frame, half_column(column, depth), 1 + depth / 2, card, is_held)
+      } else {
+        draw_edge(edit frame, column, 1 + depth - pile_pairs, card, is_held)
+      }
     }
 
+    var row = 1 + pile.size - pile_pairs
     if pile.last() is some(top) {
       draw_body(edit frame, column, row, top.up)
       row += 2
@@ -60,10 +68,20 @@ pub fn draw(edit frame: Frame, shown: Layout, held: Held?) {
       draw_hollow(edit frame, column, row)
     }
 
-    for depth, card in landing {
-      frame.put(column, row + depth, "┆ {card.up.number}  ({card.down.number}) ┆", Style {
-        dim: true,
-      })
+    draw_outlines(edit frame, column, row, landing, landing_pairs)
+  }
+}
+
+// Where a card starts in a row that has two.
+fn half_column(column: Int, depth: Int) -> Int { column + depth % 2 * (card_width / 2) }
+
+fn draw_outlines(edit frame: Frame, column: Int, row: Int, landing: [Card], pairs: Int) {
+  faint = Style { dim: true }
+  for depth, card in landing {
+    if depth < 2 * pairs {
+      frame.put(half_column(column, depth), row + depth / 2, "┆ {card.up.number} ┆", faint)
+    } else {
+      frame.put(column, row + depth - pairs, "┆ {card.up.number}  ({card.down.number}) ┆", faint)
     }
   }
 }
@@ -83,6 +101,17 @@ fn draw_edge(edit frame: Frame, column: Int, row: Int, card: Card, is_held: Bool
   frame.append(" {card.up.number} ", Style { bold: true, reverse: is_held })
   frame.append(up.gauge, outline)
   frame.append("({card.down.number})", Style { dim: true })
+  frame.append(down.gauge, Style { color: down.color })
+  frame.append("╮", outline)
+}
+
+// The same at half the width, without the number underneath, which is what's left of 9.
+fn draw_narrow_edge(edit frame: Frame, column: Int, row: Int, card: Card, is_held: Bool) {
+  (up, down) = (heat(card.up.warmth), heat(card.down.warmth))
+  outline = Style { color: up.color }
+  frame.put(column, row, "╭", outline)
+  frame.append("{card.up.number}", Style { bold: true, reverse: is_held })
+  frame.append(up.gauge, outline)
   frame.append(down.gauge, Style { color: down.color })
   frame.append("╮", outline)
 }

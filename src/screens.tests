@@ -7,7 +7,7 @@ import ./layout { Layout, Move }
 pub const gauges: List<Text> = ["─", "▂", "▄", "▆", "█"]
 pub const warmth_words: List<Text> = ["cold", "cool", "mild", "warm", "too warm"]
 
-// Each pile's rows, from its letter down. No row is left out, however tall the pile is.
+// Each pile's rows, from its letter down. No card is left out, however tall the pile is.
 pub fn picture_of(shown: Layout, held: Held?) -> List<List<Text>> {
   List.filled_by(7, at => {
     pile = shown.piles[at]
@@ -32,8 +32,29 @@ pub fn picture_of(shown: Layout, held: Held?) -> List<List<Text>> {
       rows += ["╭┄┄┄┄┄┄┄┄╮", "┆        ┆", "╰┄┄┄┄┄┄┄┄╯"]
     }
 
-    rows + outlines
+    squeezed(rows + outlines, pile, outlines.size)
   })
+}
+
+// Joins rows two by two until there are 14, first among the outlines and then among the cards.
+fn squeezed(take rows: List<Text>, pile: [Card], outline_count: Int) -> List<Text> {
+  var at = rows.size - outline_count
+  while rows.size > 14 and at + 1 < rows.size {
+    next = rows.remove(at + 1)
+    rows[at] =
+      [copy rows[at], next].map(row => "{row.cut(' ').0} {row.words().list()[1]} ┆").join("")
+    at += 1
+  }
+
+  for row, pair in pile.chunks(2).list() {
+    if rows.size <= 14 { break }
+    _ = rows.remove(row + 2)
+    rows[row + 1] = pair
+      .map(card => "╭{card.up.number}{gauges[card.up.warmth]}{gauges[card.down.warmth]}╮")
+      .join("")
+  }
+
+  rows
 }
 
 fn edge_of(card: Card) -> Text {

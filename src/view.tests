@@ -141,8 +141,36 @@ test "it says when you're stuck or asleep" {
   expect screen_after("8765 8765", "ab").contains("You're asleep, after 1 turn.")
 }
 
-test "the tallest pile fits" {
+test "the tallest pile without the pillow fits, at one card to a row" {
   expect pile_on(screen_after("1118 8765432", "b"), 0).ends_with("┆ 1  (8) ┆")
+}
+
+// The tallest is three dealt cards, six of a run whose seventh was turned, and a run from that one.
+test "however tall the pillow lets a pile grow, all of its cards and outlines are shown" {
+  (buried, run) = (each(0..=9), each(1..=7))
+  landing = each(1..=8 - run)
+  var start = layout_of("{"111876543"[..buried]}{"8765432"[..run]}")
+  for at, edit card in start.piles[0] { (card.up.warmth, card.down.warmth) = (at % 4, at % 3) }
+  start.piles[1] = cards.flip_block(layout_of("87654321"[run..run + landing]).piles[0])
+
+  var app = App.new(1, start)
+  for keys in ["", "a", "ab"] {
+    frame = frame_after(edit app, keys)
+    expect picture_on(frame) == picture_of(start, app.held)
+    held = app.held.map(hand => copy start.piles[hand.from].last_items(hand.count)) else []
+    expect ui.highlighted_text(frame).replace(" ", "").replace("\n", "")
+      == held.map(card => "{card.up.number}").join("")
+  }
+
+  expect pile_on(press(edit app, ""), 0).starts_with("▸a◂")
+}
+
+test "a pile that has outgrown the screen has its deepest cards two to a row" {
+  var app = dealt(13)
+  shown = press(edit app, "egeaecfeaebfabafdaabfdb{down}dc{down}{down}td{down}c")
+  expect app.game.layout.piles[2].size == 12
+  expect pile_on(shown, 2).starts_with("c|╭4──╮╭1──╮|╭ 7 ─(2)─╮|")
+  expect pile_on(shown, 2).ends_with("|╭ 2 ▂(7)─╮|│  cool  │|╰────────╯")
 }
 
 test "a small window says what it needs" {
