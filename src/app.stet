@@ -240,6 +240,27 @@ fn App.pick_up(edit self, from: PileIndex) {
 
 // Flips the held cards where they lie, if the pillow hasn't been turned yet.
 pub fn App.turn_pillow(edit self) {
+  spec before = old @game.layout
+  spec planned = old @plan
+  claim if (old @held) is some(held) and not before.is_pillow_turned {
+    move = held.move_to(held.from)
+    has_drifted = @game.layout.card_count() < before.card_count()
+    game.is_played(old @game, move, @game)
+      and @held is none
+      and @notice == (if has_drifted { :drifted_off } else { :turned_pillow })
+      and @plan == if planned.first() == move { planned[1..] } else { planned[..] }
+  } else {
+    @game == old @game and @held == old @held and @plan == planned
+  }
+
+  claim if before.is_clear() {
+    identical(self, old self)
+  } else if before.is_pillow_turned {
+    @notice is some(:pillow_used)
+  } else if (old @held) is none {
+    @notice is some(:empty_hands)
+  }
+
   if @game.layout.is_clear() { return }
   match @held {
     _ if @game.layout.is_pillow_turned => @notice = :pillow_used

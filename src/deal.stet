@@ -12,9 +12,9 @@ pub const run_count = 3
 // One pile starts empty, so that there's always a first move.
 const dealt_piles = layout.pile_count - 1
 
-// The right 24 cards, all cold, in six piles of four.
+// The right 24 cards, all cold, in six piles of four, with the pillow still to turn.
 pub spec fn is_a_deal(dealt: Layout) -> Bool {
-  layout.has_cards_for(dealt, 3) and every at, pile in dealt.piles {
+  not dealt.is_pillow_turned and layout.has_cards_for(dealt, 3) and every at, pile in dealt.piles {
     pile.size == if at < 6 { 4 } else { 0 } and every card in pile { is_new(card) }
   }
 }
@@ -27,7 +27,9 @@ spec fn is_new(card: Card) -> Bool {
 // nights would lose the cards that they had before there was one.
 pub fn for_night(night: Night) -> Layout {
   claim is_a_deal(result)
-  claim any moves: List<layout.Move> { hint.wins(result, moves) }
+  claim any moves: List<layout.Move> {
+    hint.wins(result, moves) and every move in moves { move.from != move.to }
+  }
 
   // A win isn't only there. The search that a hint makes will find it.
   claim hint.look_ahead(result) is :win(_)
@@ -35,7 +37,9 @@ pub fn for_night(night: Night) -> Layout {
   var rng = random.new(night)
   loop {
     dealt = shuffled(edit rng)
-    if hint.finds_plain_win(dealt) { return dealt }
+    if hint.look_ahead(dealt) is :win(moves) and not moves.any(move => move.turns_pillow()) {
+      return dealt
+    }
   }
 }
 

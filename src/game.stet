@@ -13,6 +13,13 @@ pub type Game {
     leads_to(@past[turn].value, @moves[turn], layout_at(self, turn + 1))
   }
 
+  // The pillow is never turned twice, and it's used up only while the turn that did so stands.
+  claim pillow_turns(@moves) <= 1
+  claim every turn in 0..=@moves.size {
+    layout_at(self, turn).is_pillow_turned
+      == (first_layout(self).is_pillow_turned or pillow_turns(@moves[..turn]) > 0)
+  }
+
   // However it has been played and undone, a game that began with whole runs still has them.
   claim if layout.has_whole_runs(first_layout(self)) {
     layout.has_whole_runs(@layout)
@@ -32,6 +39,8 @@ pub spec fn first_layout(game: Game) -> Layout {
 pub spec fn layout_at(game: Game, turn: Int) -> Layout {
   if 0 <= turn < game.past.size { game.past[turn].value } else { game.layout }
 }
+
+spec fn pillow_turns(moves: [Move]) -> Int { moves.count(move => move.from == move.to) }
 
 spec fn leads_to(before: Layout, move: Move, after: Layout) -> Bool {
   layout.is_legal(before, move) and before.after(move) returns _ and before.after(move) == after

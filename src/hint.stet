@@ -51,7 +51,7 @@ pub fn look_ahead(start: Layout, budget: Size = usual_budget) -> Outlook {
   claim if result is :win(moves) { wins(start, moves) }
   claim if result is :no_win { is_lost(start) }
 
-  var outlook = search(start, budget, saves_pillow: true)
+  var outlook = search(start, budget, saves_pillow: not start.is_pillow_turned)
   if outlook is :no_win and not start.is_pillow_turned {
     outlook = search(start, budget, saves_pillow: false)
   }
@@ -61,11 +61,6 @@ pub fn look_ahead(start: Layout, budget: Size = usual_budget) -> Outlook {
   }
 
   outlook
-}
-
-// Whether the look-ahead wins without turning the pillow.
-pub fn finds_plain_win(start: Layout) -> Bool {
-  search(start, usual_budget, saves_pillow: true) is :win(_)
 }
 
 // A layout that the search has reached, with the node and the move that led to it.
@@ -87,7 +82,7 @@ spec fn grows_from(start: Layout, nodes: [Node]) -> Bool {
 // A best-first search, so its wins are short but may not be the shortest.
 fn search(start: Layout, budget: Size, saves_pillow: Bool) -> Outlook {
   claim if result is :win(moves) { wins(start, moves) }
-  claim if result is :no_win and (start.is_pillow_turned or not saves_pillow) { is_lost(start) }
+  claim if result is :no_win and not saves_pillow { is_lost(start) }
 
   if start.is_clear() { return :win([]) }
   var nodes: List<Node> = [Node { layout: start, turns: 0, origin: none }]
@@ -98,7 +93,9 @@ fn search(start: Layout, budget: Size, saves_pillow: Bool) -> Outlook {
     // Once nothing is waiting, every move from a node leads to a node, so no moves can win.
     invariant grows_from(start, nodes) and none_is_clear(nodes) and are_fingerprints(seen, nodes)
     invariant every i, node in nodes {
-      is_waiting(waiting.items(), i) or is_explored(nodes, node.layout)
+      if not saves_pillow {
+        is_waiting(waiting.items(), i) or is_explored(nodes, node.layout)
+      }
     }
 
     if nodes.size > budget { return :unsure }
@@ -108,10 +105,14 @@ fn search(start: Layout, budget: Size, saves_pillow: Bool) -> Outlook {
       invariant grows_from(start, nodes) and at < nodes.size and nodes[at].layout == current
       invariant none_is_clear(nodes) and are_fingerprints(seen, nodes)
       invariant every i, node in nodes {
-        i == at or is_waiting(waiting.items(), i) or is_explored(nodes, node.layout)
+        if not saves_pillow {
+          i == at or is_waiting(waiting.items(), i) or is_explored(nodes, node.layout)
+        }
       }
 
-      invariant every earlier in moves[..tried] { leads_to_a_node(nodes, current, earlier) }
+      invariant every earlier in moves[..tried] {
+        if not saves_pillow { leads_to_a_node(nodes, current, earlier) }
+      }
 
       if saves_pillow and move.turns_pillow() { continue }
       next = current.after(move)
@@ -130,7 +131,11 @@ fn search(start: Layout, budget: Size, saves_pillow: Bool) -> Outlook {
     }
   }
 
-  prove every moves: List<Move> { not wins(start, moves) } by { no_node_wins(nodes, start, moves) }
+  prove every moves: List<Move> {
+    if not saves_pillow { not wins(start, moves) }
+  } by {
+    no_node_wins(nodes, start, moves)
+  }
 
   :no_win
 }

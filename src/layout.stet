@@ -155,6 +155,24 @@ pub spec fn is_after(before: Layout, move: Move, after: Layout) -> Bool {
     }
 }
 
+// Whether each pile has the cards that it had, the same way up, except that the top `count` of this
+// one are reversed and flipped. It may also have lost a whole run.
+spec fn is_flipped_in_place(before: Layout, from: PileIndex, count: Int, after: Layout) -> Bool {
+  every at in 0..pile_count {
+    (was, now) = (before.piles[at], after.piles[at])
+    cut = was.size - if at == from { count } else { 0 }
+    (now.size == was.size or (at == from and now.size == was.size - 8))
+      and every depth, card in now {
+        if depth < cut {
+          card.up.number == was[depth].up.number and card.down.number == was[depth].down.number
+        } else {
+          mirrored = was[was.size - 1 - (depth - cut)]
+          card.up.number == mirrored.down.number and card.down.number == mirrored.up.number
+        }
+      }
+  }
+}
+
 // Plays one turn: the run moves, a whole run drifts off, and then every face warms or cools.
 pub fn Layout.after(take self, move: Move) -> Layout {
   proved require is_legal(self, move)
@@ -166,6 +184,14 @@ pub fn Layout.after(take self, move: Move) -> Layout {
       result.piles[at].size <= pile.size
     }
   }
+
+  // Nor does the pillow land on one, since a turn leaves no covered face too warm.
+  claim every pile in result.piles {
+    every at in 0..pile.size - 1 { pile[at].up.warmth < cards.too_warm }
+  }
+
+  // Turning the pillow flips just the cards that were taken, and moves none to another pile.
+  claim if move.from == move.to { is_flipped_in_place(old self, move.from, move.count, result) }
 
   // Cards only leave as one whole run.
   claim (old self).card_count() - result.card_count() is 0 | 8

@@ -49,7 +49,6 @@ proof fn count_follows_two_piles(
   b: PileIndex,
   number: Int,
 ) {
-  require a != b
   require every at in 0..pile_count {
     at == a
       or at == b
@@ -59,8 +58,11 @@ proof fn count_follows_two_piles(
   claim count_with(after, number) - count_with(before, number)
     == cards.count_with(after.piles[a], number)
       - cards.count_with(before.piles[a], number)
-      + cards.count_with(after.piles[b], number)
-      - cards.count_with(before.piles[b], number)
+      + if a == b {
+        0
+      } else {
+        cards.count_with(after.piles[b], number) - cards.count_with(before.piles[b], number)
+      }
 }
 
 proof fn landing_keeps_count(before: Layout, move: Move, number: Int) {

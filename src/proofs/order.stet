@@ -3,7 +3,7 @@ part of layout
 
 // Whether `move` in `a` and `twin` in `b` take the same cards between piles that are alike.
 pub spec fn are_twins(a: Layout, move: Move, b: Layout, twin: Move) -> Bool {
-  twin.from != twin.to
+  (twin.from == twin.to) == (move.from == move.to)
     and twin.count == move.count
     and b.piles[twin.from] == a.piles[move.from]
     and b.piles[twin.to] == a.piles[move.to]
@@ -16,9 +16,12 @@ pub proof fn legal_move_has_a_twin(a: Layout, move: Move, b: Layout) {
   (source, target) = (a.piles[move.from], a.piles[move.to])
   if b.piles[..].find(source) is some(from) {
     // Even if the two piles are alike, `b` has two of them as well.
-    prove any to in 0..pile_count { to != from and b.piles[to] == target }
+    prove any to in 0..pile_count {
+      (to == from) == (move.to == move.from) and b.piles[to] == target
+    }
+
     prove every to in 0..pile_count {
-      if to != from and b.piles[to] == target {
+      if (to == from) == (move.to == move.from) and b.piles[to] == target {
         are_twins(a, move, b, Move { from, count: move.count, to })
           and is_legal(b, Move { from, count: move.count, to })
       }
@@ -53,7 +56,7 @@ pub proof fn twins_end_alike(
 }
 
 proof fn turn_replaces_two_piles(before: Layout, move: Move, after: Layout) {
-  require move.from != move.to, is_after(before, move, after)
+  require is_after(before, move, after)
   claim after.piles[..]
     == before.piles[..]
       .with_item_at(move.from, after_drifting(before, move, move.from))
