@@ -139,8 +139,6 @@ proof fn move_stays_among_nodes(nodes: [Node], current: Layout, move: Move, alik
       if layout.is_rearranged(alike.after(twin), node.layout) {
         layout.is_rearranged(current.after(move), node.layout)
       }
-    } by {
-      permutation_transitive(current.after(move).piles, alike.after(twin).piles, node.layout.piles)
     }
   }
 }

@@ -21,10 +21,6 @@ proof fn turn_keeps_whole_runs(before: Layout, move: Move, after: Layout) {
     every card in after_landing(before, move, at) { cards.adds_up_to_nine(card) }
   }
 
-  prove every pile in after.piles {
-    every card in pile { cards.adds_up_to_nine(card) }
-  }
-
   prove after.piles.sum(pile => pile.size) == before.piles.sum(pile => pile.size) - 8 * runs_gone
   prove every number in 1..=8 {
     count_with(after, number) == count_with(before, number) - 2 * runs_gone
@@ -32,8 +28,6 @@ proof fn turn_keeps_whole_runs(before: Layout, move: Move, after: Layout) {
     prove every at in 0..pile_count {
       cards.count_with(after.piles[at], number)
         == cards.count_with(after_drifting(before, move, at), number)
-    } by {
-      aging_keeps_count(after_drifting(before, move, at), after.piles[at], number)
     }
 
     landing_keeps_count(before, move, number)
@@ -75,9 +69,6 @@ proof fn landing_keeps_count(before: Layout, move: Move, number: Int) {
   // The cards that land are the ones that were lifted, the other way up.
   source = before.piles[move.from]
   lifted = source[source.size - move.count..]
-  prove cards.count_with(source, number)
-    == cards.count_with(source[..source.size - move.count], number)
-      + cards.count_with(lifted, number)
   flipping_keeps_count(lifted, number)
 }
 
@@ -86,11 +77,6 @@ proof fn flipping_keeps_count(block: [Card], number: Int) {
     block.reversed().map(card => Card { up: card.down, down: card.up }),
     number,
   ) == cards.count_with(block, number)
-}
-
-proof fn aging_keeps_count(before: [Card], after: [Card], number: Int) {
-  require cards.is_a_turn_later(before, after)
-  claim cards.count_with(after, number) == cards.count_with(before, number)
 }
 
 proof fn drifting_takes_two(pile: [Card], number: Int) {
