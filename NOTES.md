@@ -43,7 +43,6 @@ None.
   without it. When that's the move to make, it picks up the cards and says to press `t`.
 - A hint gives up after about 30,000 layouts in either search, and then says to undo and ask again.
   It puts back any cards in hand and undoes nothing itself, so you may still play on.
-- Every deal can be won without the pillow.
 - Asking for a hint again gives the same answer with no wait, until a turn is played or undone or
   a night is opened. Picking up, putting back and reading the diary in between make no difference.
 - A game that can't be won isn't called stuck while a move remains. Only a hint tells you.

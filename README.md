@@ -17,6 +17,8 @@ It needs a terminal of at least 76 by 20, as both its input and its output.
   one. It flips as a block, so 7 6 5 lands as 4 3 2.
 - It lands on the next number up, here a 5, or on any empty pile. So two piles fit when their
   exposed numbers add up to 10.
+- Once a night you may *turn the pillow*: the cards in hand flip where they lie, whatever is under
+  them, so 6 5 becomes 4 3. It's a move like any other, and undoing it gives it back.
 - After each move, every exposed face warms by one step, and every hidden face cools by one: cold,
   cool, mild, warm, too warm. Nothing can be laid on a face that's too warm, but it can be moved.
 - A whole run, from 8 down to 1, drifts off. Clear all three and you're asleep.
@@ -26,15 +28,17 @@ It needs a terminal of at least 76 by 20, as both its input and its output.
 | `a` to `g` | Picks up a pile's run, and then lays it on another. Outlines show where it can land |
 | `↑` `↓` | Holds more or fewer cards of the run |
 | `Esc` | Puts them back |
+| `t` | Turns the pillow, with the cards in hand |
 | `u` | Undoes a turn, as far back as the deal |
-| `h` | Looks ahead. If it finds a win, it picks up the run to move and says where to lay it |
+| `h` | Looks ahead. If it finds a win, it picks up the run to move and says what to do with it |
 | `n` | Opens the next night |
 | `l` | Shows the diary |
 | `?` | Shows the rules |
 | `q` | Quits |
 
 A hint says that it found a win, that there's no way to win, or that it gave up looking. Without
-a win it names no move, puts back any cards in hand, and tells you to undo and ask again.
+a win it names no move, puts back any cards in hand, and tells you to undo and ask again. It
+turns the pillow only if there's no win without it.
 
 ## The diary
 Each turn, undo and change of night is saved before it's shown. A night reopens where you left it,
@@ -61,14 +65,22 @@ play. The title then ends with "not saved", the file is left alone, nights open 
 - Undo takes back exactly one turn, and restores the warmth of every face.
 - Laying a run plays just the cards in hand. Picking up, holding more or fewer, putting back and
   asking for a hint leave the game as it was.
-- The message says that you're stuck exactly when cards remain and no legal move does, and that
-  you're asleep exactly when none remain.
+- The message says that you're stuck exactly when cards remain and no legal move does, counting the
+  pillow, and that you're asleep exactly when none remain.
+
+**The pillow**
+- A game never has the pillow turned twice. It's used up exactly while the turn that did so stands.
+- Until then, any cards in hand can be turned. That flips just those cards, and moves no card to
+  another pile. With empty hands, once it's used or when you're asleep, the game and any cards in
+  hand stay as they were.
+- No turn leaves a covered face too warm, so the pillow never lands on one.
+- The held pile's own letter only puts the cards back.
 
 **Hints**
 - A hint says that it found a win only if it holds moves that win from the current layout. If you
   follow the hints, you win in that many moves, even if you put the cards back and pick them up
   yourself. A win is also replayed on every call, as a check.
-- A hint says that there's no way to win only if no moves at all can win.
+- A hint says that there's no way to win only if no moves at all can win, even with the pillow.
 - A hint picks up cards only for the first move of a win that it has found. Any other hint leaves
   your hands empty, and tells you to undo.
 - Asking again gives the same answer without searching, until a turn is played or undone or a night
@@ -78,8 +90,9 @@ play. The title then ends with "not saved", the file is left alone, nights open 
 
 **Deals**
 - Every night deals 24 cold cards in six piles of four, with six each of 1 and 8, 2 and 7, 3 and 6,
-  and 4 and 5.
-- Every deal can be won, since a shuffle is kept only once the look-ahead has won it.
+  and 4 and 5. Its pillow is still to be turned.
+- Every deal can be won without the pillow, since a shuffle is kept only once the look-ahead has won
+  it that way.
 - Play starts with a game from the deal of the night that was asked for, if one was. `n` opens the
   next night's number and cards.
 
@@ -111,9 +124,11 @@ checked at run time wherever the compiler can't prove them.
 - That starting and playing stay quick with 1,000 nights, in the built program.
 - That keys leave the game alone while the window is too small to show it.
 - That the screen shows the game faithfully. After every key of those games, the title, the
-  messages and each face's number and warmth are compared with the model. Colors, the highlight and
-  other sizes of window have tests of their own.
-- The rest of each message, such as the number of moves and the piles that a hint names.
+  messages and each face's number and warmth are compared with the model. Colors, the highlight,
+  piles that are drawn two cards to a row and other sizes of window have tests of their own.
+- The rest of each message, such as the number of moves and the piles that a hint names. That
+  includes the words about the pillow, and when `t` is offered.
+- That a hint saves the pillow where it can.
 - That the search finds wins once play has left the deal, and doesn't just give up. Doing what the
   hints say is also played out to sleep, from random openings.
 - That holding down `h` takes about as long as one hint, in the built program.
