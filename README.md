@@ -61,7 +61,7 @@ play. The title then ends with "not saved", the file is left alone, nights open 
 - A turn does just what the rules say to every card. The run lands reversed and flipped, each card
   keeps its two numbers, each face warms or cools from its own warmth, and cards only leave as a
   whole run.
-- However a deal is played and undone, the cards that remain are just those for some whole runs.
+- However you play and undo, the cards that remain have just the numbers that whole runs need.
 - Undo takes back exactly one turn, and restores the warmth of every face.
 - Laying a run plays just the cards in hand. Picking up, holding more or fewer, putting back and
   asking for a hint leave the game as it was.
@@ -69,9 +69,9 @@ play. The title then ends with "not saved", the file is left alone, nights open 
   pillow, and that you're asleep exactly when none remain.
 
 **The pillow**
-- A game never has the pillow turned twice. It's used up exactly while the turn that did so stands.
-- Until then, any cards in hand can be turned. That flips just those cards, and moves no card to
-  another pile. With empty hands, once it's used or when you're asleep, the game and any cards in
+- A game never has the pillow turned twice. Only undoing the turn that used it gives it back.
+- While it's unused, any cards in hand can be turned. That flips just those cards, and moves no card
+  to another pile. With empty hands, once it's used or when you're asleep, the game and any cards in
   hand stay as they were.
 - No turn leaves a covered face too warm, so the pillow never lands on one.
 - The held pile's own letter only puts the cards back.
@@ -79,12 +79,13 @@ play. The title then ends with "not saved", the file is left alone, nights open 
 **Hints**
 - A hint says that it found a win only if it holds moves that win from the current layout. If you
   follow the hints, you win in that many moves, even if you put the cards back and pick them up
-  yourself. A win is also replayed on every call, as a check.
+  yourself. Each win is also played through before it's first shown, as a check.
 - A hint says that there's no way to win only if no moves at all can win, even with the pillow.
 - A hint picks up cards only for the first move of a win that it has found. Any other hint leaves
   your hands empty, and tells you to undo.
 - Asking again gives the same answer without searching, until a turn is played or undone or a night
-  is opened. An answer that's kept is always the one that the current layout would get afresh.
+  is opened. After a turn or an undo, a hint may keep to an earlier win, but only if that still wins
+  from the current layout. A new search might have found a different one.
 - At the deal, a hint always finds a win, and undoing every turn always leads back to the deal. So
   if you undo whenever a hint says to or you're stuck, you come to a win that you can follow.
 
@@ -99,8 +100,9 @@ play. The title then ends with "not saved", the file is left alone, nights open 
 **The diary**
 - The diary in memory always has the night and the moves that are on the screen, and playing one
   night changes no other night's game or best.
-- An unfinished night reopens just as it was left, with the warmth of every face and every layout
-  that undo goes back to. A night that's new or was left asleep opens at its deal.
+- While the diary is being saved, an unfinished night reopens just as it was left, with the warmth
+  of every face and every layout that undo goes back to. A night that's new or was left asleep opens
+  at its deal.
 - Falling asleep gives a night a best of at most that many turns. A best only changes to the turns
   of the game on the screen, played by the rules until no cards remain, and it never gets worse.
 - The bytes that are made for the file read back as the same diary, in the same order. Getting them
@@ -119,6 +121,7 @@ checked at run time wherever the compiler can't prove them.
   a power cut or a failing disk. Those are simulated at each step of a save, and the built program is
   also killed as it saves.
 - That a damaged file is noticed and left alone, and that only one copy has the diary at a time.
+  Anything that's added to the end of a diary isn't noticed, and is erased (see REVIEWS.md).
 - That a run starts from the diary in its file, and the diary's page: its order, its words and its
   keys. Random play across nights and restarts is compared with a model.
 - That starting and playing stay quick with 1,000 nights, in the built program.
@@ -128,7 +131,7 @@ checked at run time wherever the compiler can't prove them.
   piles that are drawn two cards to a row and other sizes of window have tests of their own.
 - The rest of each message, such as the number of moves and the piles that a hint names. That
   includes the words about the pillow, and when `t` is offered.
-- That a hint saves the pillow where it can.
+- That a hint saves the pillow where it can. After an undo it sometimes doesn't (see REVIEWS.md).
 - That the search finds wins once play has left the deal, and doesn't just give up. Doing what the
   hints say is also played out to sleep, from random openings.
 - That holding down `h` takes about as long as one hint, in the built program.
