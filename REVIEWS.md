@@ -44,3 +44,40 @@
   positions, and a search with the pillow found no win in any of those.
 
 Not tried: a power cut, a full disk, and a file that may not be read or written.
+
+## 2027-01-07, a second look, at 386e7ad
+
+No new bugs. The code hasn't changed since the review above, so its two are still open.
+
+### For the owner to decide
+- A night's number can't be pasted on the diary's page. Play `a` `g` on night 1, press `l` and paste
+  `157`, in a terminal that marks pastes, such as tmux. Nothing appears, and `Enter` opens night 1.
+- A full disk hides a diary that can still be read. Play `a` `g` `q` on night 1, and start again
+  while writes fail for lack of space. Night 1 is at its deal, and `l` shows no nights or bests, as
+  NOTES.md allows. The reason given is "out of reach", which doesn't suggest freeing some space.
+  Nothing is lost, and the game is back at turn 1 once there's room.
+- A diary that's removed during play is only noticed at the next save. If `q` comes first, the game
+  exits with 0 and says nothing, though it held the last copy of every night.
+
+### Tried, with nothing wrong
+All of this was in the built program, except that the deals and the searches used a caller of its code.
+- What the first review left out. 147 runs each had one failed open, read, lock, write, sync, resize
+  or rename, from a full disk, a disk error or a refused permission. Each kept saving or said that it
+  wasn't, and the diary then opened with all that had been shown as saved. Also a limit on file size.
+- 168 files as a power cut could leave them, torn by sector, in one save or in two in a row, for
+  diaries of 52 bytes and 15 KB. Each opened at the turn before or after.
+- Syncs that take seconds, with SIGTERM, SIGHUP or Ctrl-C in the middle of a save.
+- 110,000 nights, including every one that can come up at random. Each has the deal that it had
+  before the pillow, no two are alike, and the slowest took 0.34 s. A diary from that version opens.
+- A new search at every turn of the hinted win, on 6,000 nights, as after reopening the night there.
+  All 166,422 found a win without the pillow.
+- Twelve games that build a pile of 16 cards, the tallest there can be, and are then reopened and
+  undone to the deal. Every face and outline at 76 by 20 was compared with a separate model.
+- A game of 5,002 turns, which reopened at once and undid to its deal. Putting an older diary back.
+- Ctrl-Z, `bg`, `fg` and a resize while suspended, closing the terminal, keys right behind `q` or
+  Ctrl-C, function keys, bytes that aren't UTF-8, and windows from 0 by 0 to 1,000 by 1,000.
+- Odd values of `--night`, `--diary`, `HOME` and `TERM`, dangling and hard links, and a folder that's
+  renamed during play.
+
+Not tried: a real power cut, full disk or other user. The errors were injected with strace, and the
+torn files were built by hand.
