@@ -222,6 +222,21 @@ test "a file that isn't a diary is left alone" with scenarios {
   on_a_machine(() => check_damaged("hello"))
 }
 
+// Plays a turn of this night in a new diary, and returns the file's bytes.
+fn diary_after_a_turn(night: Int) -> List<u8> {
+  run = start("--night {night} --diary night{night}")
+  _ = press(run, "ag")
+  quit(run)
+  read_file_bytes("night{night}") else panic("there's no diary")
+}
+
+test "a diary with another diary or some text after it is damaged, and left alone" with scenarios {
+  on_a_machine(() => {
+    added = if each(true, false) { diary_after_a_turn(2) } else { copy "hello\n".bytes }
+    check_damaged(diary_after_a_turn(1) + added)
+  })
+}
+
 test "a second copy plays without the diary, which is free once the first is killed"
     with scenarios {
   on_a_machine(() => {
