@@ -1,3 +1,4 @@
+import random
 import system { FakeDisk }
 import ./samples { game_of }
 
@@ -9,6 +10,24 @@ fn diary_of(night_count: Int) -> Diary {
   played = game_of("8765 8765", "ac ca ab")
   for night in 0..night_count { made.note(u32(night), played) }
   made
+}
+
+// A diary whose file has just this many bytes.
+fn diary_sized(size: Int) -> Diary {
+  var made = Diary.new()
+  while contents_for(made).size < size - 70 {
+    made.note(u32(made.entries.size), game_of("8765 8765", "ac ca ab"))
+  }
+
+  for turns in 1..20 {
+    for digits in 3..=9 {
+      var longer = made
+      longer.note(u32(10.pow(digits)), game_of("1", "ab ba ".repeat(turns)[..3 * turns]))
+      if contents_for(longer).size == size { return longer }
+    }
+  }
+
+  panic("no diary has {size} bytes")
 }
 
 fn save_diary(kept: Diary) {
@@ -51,6 +70,41 @@ test "a diary that's cut short, or has any byte changed, is damaged and left alo
 
 test "a file isn't a diary just because there's one inside it" {
   expect_damaged(List.filled(block_size, u8('x')) + contents_for(diary_of(2)))
+}
+
+test "whatever is added to a diary, the file is damaged and left alone" (
+  first: u8,
+  rest: List<u8>,
+  repeats: u8,
+) {
+  whole = contents_for(diary_of(2))
+  added = List.filled(Int(repeats) + 1, [first] + rest).join([])
+
+  // A stopped save leaves zeros as far as the next block, so the file can't show who added those.
+  if added.first_items(4096 - whole.size).all(byte => byte == 0) { return }
+  expect_damaged(whole + added)
+}
+
+test "text is noticed wherever it starts and ends in a block" {
+  whole = contents_for(diary_sized(each(100, 4095, 4096, 4097, 8192)))
+  to_next_block = 4096 - whole.size % 4096
+  for size in [1, 15, to_next_block, to_next_block + 1, to_next_block + 15, 4096, 8192, 10_000] {
+    expect_damaged(whole + "hello\n".repeat(size).bytes[..size])
+  }
+}
+
+// The file as a save leaves it, if it's stopped just before it cuts its spare copy off.
+fn with_spare(whole: [u8]) -> List<u8> {
+  concat([whole, List.filled(whole.size.round_up(4096) - whole.size, u8(0)), whole])
+}
+
+test "two diaries that are joined are damaged, even if either one's last save was stopped" {
+  files = [100, 4095, 4097, 9000]
+    .map(size => contents_for(diary_sized(size)))
+    .flat_map(whole => [copy whole, with_spare(whole)])
+  for first in files {
+    for second in files { expect_damaged(first + second) }
+  }
 }
 
 test "only one run has the diary, however often it saves, until it lets go" {
@@ -146,4 +200,48 @@ test "after two stopped saves, the diary is no older than the last one that retu
 
   found = saved_diary()
   expect allowed.any(size => found == diary_of(size))
+}
+
+// Saves these in turn, in a run that stops at its first failure. Returns how many were saved.
+fn save_each(diaries: [Diary]) -> Int {
+  var (file, _, before) = open("diary") catch :out_of_reach { return 0 }
+  for at, kept in diaries {
+    file.save(before, contents_for(kept)) catch :out_of_reach { return at }
+    before = contents_for(kept)
+  }
+
+  diaries.size
+}
+
+// A power cut can also bring back what an earlier save cut off, mixed with the next one's bytes.
+test "whatever a series of stopped runs leaves, the diary opens with the last save that returned" {
+  set_time_limit(120s)
+  var rng = random.new(each(0..4))
+  sizes = [100, 104, 600, 4090, 4096, 4100, 8188, 8192, 8196, 8200, 12_290]
+  diaries = sizes.map(diary_sized)
+  for _ in 0..500 {
+    var at = rng.below(sizes.size)
+    io.save("diary", contents_for(diaries[at]))
+    var allowed: List<Int> = [at]
+    for _ in 0..3 {
+      // As in play, a diary grows by a turn at a time, and can lose a whole game at once.
+      steps = List.filled_by(3, _ => {
+        near = sizes.count(size => size < sizes[at] + 20)
+        at = if rng.below(4) == 0 { rng.below(near) } else { max(near - 1 - rng.below(3), 0) }
+        at
+      })
+
+      (is_power_cut, change) = (rng.below(3) > 0, rng.below(16))
+      if is_power_cut { Disk.power_loss_after = change } else { Fs.failing_changes = [change] }
+      saved_count = save_each(steps.map(step => copy diaries[step]))
+      Fs.failing_changes = []
+      if is_power_cut or rng.below(2) == 0 { Disk.restart(rng.below(1000)) }
+      if saved_count > 0 { allowed = [steps[saved_count - 1]] }
+      if saved_count < steps.size { allowed.push(steps[saved_count]) }
+
+      found = saved_diary()
+      at = diaries.find(found) else panic("it was never saved")
+      expect allowed.has(at)
+    }
+  }
 }
