@@ -26,6 +26,7 @@ None.
 14. A night's best is a game that I really won, and it never gets worse.
 15. A game never has the pillow turned twice in it.
 16. Turning the pillow flips just the cards in hand, and moves no card to another pile.
+17. The game never erases what it didn't write, within the limit that README.md gives.
 
 ## Other rules
 - Picking up, putting back and asking for a hint take no turn, so nothing warms.
@@ -61,7 +62,8 @@ None.
 - A missing or empty file is a new diary. Its folder is never made.
 - The diary is "damaged" if the file holds anything else, "in use" if another running copy has it,
   and "out of reach" if it can't be read or written. That includes having no home folder, and a file
-  that's removed or swapped for another diary during play.
+  that's removed or swapped for another diary during play. One that has something added to it during
+  play is "damaged", as it would be at the start.
 - Once it can't save, it leaves the file alone for the rest of the run. Nights open at their deal,
   even the one whose opening couldn't be saved. `l` repeats the reason, and leaves cards in hand.
   However you quit, standard error names the file and the reason.

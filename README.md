@@ -51,7 +51,16 @@ number, and press `Enter` to open it. `Esc` goes back to the game.
 
 If the file is damaged, in use by another copy or out of reach, the game says so and you can still
 play. The title then ends with "not saved", the file is left alone, nights open at their deal, and
-`n` asks before it gives up a game.
+`n` asks before it gives up a game. To start afresh after damage, quit, and rename or remove the
+file. The next run makes a new diary.
+
+A file with anything after its diary is damaged, unless it looks like a save that was cut short. A
+save first puts a spare copy at a later multiple of 4,096 bytes, with zeros before it. So whatever
+follows the diary is taken for the game's own, and erased, if it's zeros as far as such a multiple,
+or has the start or the end of a diary just where a spare copy's would be. That's the limit. It
+takes in text that's added after a cut-short save, before the game has opened the file again, and a
+second diary that happens to start on such a multiple. One that starts anywhere else is always
+noticed.
 
 ## What's proved
 **Turns**
@@ -120,8 +129,8 @@ checked at run time wherever the compiler can't prove them.
 - That each change is saved before it's shown, and that the diary still opens with it after a kill,
   a power cut or a failing disk. Those are simulated at each step of a save, and the built program is
   also killed as it saves.
-- That a damaged file is noticed and left alone, and that only one copy has the diary at a time.
-  Anything that's added to the end of a diary isn't noticed, and is erased (see REVIEWS.md).
+- That a damaged file is noticed and left alone, including one with random bytes, text or another
+  diary after its own, and that only one copy has the diary at a time.
 - That a run starts from the diary in its file, and the diary's page: its order, its words and its
   keys. Random play across nights and restarts is compared with a model.
 - That starting and playing stay quick with 1,000 nights, in the built program.

@@ -10,6 +10,7 @@ import ./diary { Diary, Trouble }
 
 // A copy is this signature, the size and the checksum of the diary's bytes, and then those bytes.
 const signature = "coolside diary\n"
+const header_size = signature.size + 8
 
 // A spare copy starts on a block of its own, so that a torn write can't harm both copies.
 const block_size = 4096
@@ -38,10 +39,42 @@ fn checked_body(contents: [u8]) -> [u8]? {
 // Returns the first whole copy, or none if the file is damaged.
 fn diary_in(contents: [u8]) -> Diary? {
   for at in 0..contents.size by block_size {
-    if checked_body(contents[at..]) is some(body) { return bytes.try_decode<Diary>(body) }
+    body = checked_body(contents[at..]) else continue
+    end = at + header_size + body.size
+    if end < contents.size and not is_leftover(contents, at, end) { return none }
+    return bytes.try_decode<Diary>(body)
   }
 
   none
+}
+
+// Whether a save that was cut short may have left what follows the copy from `start` to `end`. The
+// next save erases that, so README.md gives this rule.
+fn is_leftover(contents: [u8], start: Size, end: Size) -> Bool {
+  if has_stray_signature(contents) { return false }
+
+  // The gap before a spare copy is all zeros, unless the diary had just got shorter.
+  next_block = end.round_up(block_size)
+  if contents[end..].first_items(max(next_block - end, 1)).all(byte => byte == 0) { return true }
+
+  for at in next_block..contents.size by block_size {
+    if signature.starts_with(contents[at..].first_items(signature.size)) { return true }
+  }
+
+  // A power cut can bring back the last save's spare copy, with the next one's torn over its start.
+  (contents.size - end) % block_size == 0
+    and contents.ends_with(contents[start..end].last_items(header_size))
+}
+
+// Whether a copy starts where no save would put one, as it does when two diaries are joined.
+fn has_stray_signature(contents: [u8]) -> Bool {
+  var at = 0
+  while contents[at..].find_bytes(signature) is some(offset) {
+    if (at + offset) % block_size != 0 { return true }
+    at += offset + signature.size
+  }
+
+  false
 }
 
 pub proof fn reads_back(kept: Diary) {

@@ -128,13 +128,17 @@ test "a missing folder, a folder, a device and a forbidden file are out of reach
 test "a file that something else has changed is left as it is" {
   save_diary(diary_of(1))
   (file, _, contents) = open("diary")
-  trouble = match each("written over", "cut", "restored", "replaced", "removed") {
+  trouble = match each("written over", "cut", "added to", "restored", "replaced", "removed") {
     "written over" => {
       io.open_to_write("diary").write_at(0, "hello")
       Trouble.damaged
     }
     "cut" => {
       io.open_to_write("diary").resize(30)
+      :damaged
+    }
+    "added to" => {
+      io.open_to_write("diary").add("hello")
       :damaged
     }
     "restored" => {
