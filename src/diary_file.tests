@@ -206,6 +206,14 @@ test "after two stopped saves, the diary is no older than the last one that retu
   expect allowed.any(size => found == diary_of(size))
 }
 
+test "a diary that failed to grow into a new block still has the next run's save after a power cut" {
+  save_diary(diary_sized(4096))
+  _ = stopped_save(diary_sized(4100), "failure", each(0..=7), 0)
+  save_diary(diary_sized(4104))
+  Disk.restart(each(0..6))
+  expect saved_diary() == diary_sized(4104)
+}
+
 // Saves these in turn, in a run that stops at its first failure. Returns how many were saved.
 fn save_each(diaries: [Diary]) -> Int {
   var (file, _, before) = open("diary") catch :out_of_reach { return 0 }
