@@ -134,7 +134,11 @@ pub fn DiaryFile.save(self, before: [u8], after: [u8]) fails Trouble {
       fail if diary_in(found) is none { Trouble.damaged } else { Trouble.out_of_reach }
     }
 
-    write(file, max(before.size, after.size).round_up(block_size), after) catch e {
+    // A new block whose first sync fails stays lost until it's cut off. So any that the front copy
+    // will grow into are written along with the spare, while they still can be.
+    first_free = before.size.round_up(block_size)
+    filler = after.first_items(max(after.size.round_up(block_size) - first_free, 0))
+    write(file, first_free, filler + after) catch e {
       @locked.resize(before.size)  // After a failed sync, `file` can't do this.
       fail e
     }
