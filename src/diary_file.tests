@@ -225,6 +225,18 @@ fn save_each(diaries: [Diary]) -> Int {
   diaries.size
 }
 
+// The second save's spare copy starts a block earlier than the first's, and runs over its start.
+test "a diary opens if a power cut brings back one spare copy, and tears the next one over it" {
+  [long, undone, next] = [8196, 8188, 8192].map(diary_sized) else panic("there are three")
+  for seed in 0..200 {
+    io.save("diary", contents_for(long))
+    Disk.power_loss_after = 7
+    expect save_each([undone, next]) == 1
+    Disk.restart(seed)
+    expect saved_diary() == undone
+  }
+}
+
 // A power cut can also bring back what an earlier save cut off, mixed with the next one's bytes.
 test "whatever a series of stopped runs leaves, the diary opens with the last save that returned" {
   set_time_limit(120s)
