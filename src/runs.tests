@@ -255,6 +255,43 @@ test "a second copy plays without the diary, which is free once the first is kil
   })
 }
 
+// Puts a new file with the same bytes in the diary's place, as syncing does.
+fn replace_with_a_copy() {
+  contents = read_file_bytes(home_diary) else panic("there's no diary")
+  remove_file(home_diary)
+  write_file(home_diary, contents)
+}
+
+test "it goes on saving in an exact copy of the diary, and keeps others out of that"
+    with scenarios {
+  on_a_machine(() => {
+    first = start("--night 1")
+    _ = press(first, "ag")
+    replace_with_a_copy()
+    expect press(first, "ge") == Shown { title: "night 1 · turn 2 · 24 cards" }
+    second = start("")
+    expect shown(second).notice == in_use
+    for run in [first, second] { quit(run) }
+    expect last_words(first) == ""
+    expect shown(start("")).title == "night 1 · turn 2 · 24 cards"
+  })
+}
+
+test "an exact copy of the diary is in use if another run takes it first" with scenarios {
+  on_a_machine(() => {
+    first = start("--night 1")
+    _ = press(first, "ag")
+    replace_with_a_copy()
+    second = start("")
+    expect shown(second) == Shown { title: "night 1 · turn 1 · 24 cards", notice: "Welcome back." }
+    expect press(first, "ge")
+      == Shown { title: "night 1 · turn 2 · 24 cards · not saved", notice: in_use }
+    expect press(second, "u").title == "night 1 · turn 0 · 24 cards"
+    for run in [first, second] { quit(run) }
+    expect shown(start("")).title == "night 1 · turn 0 · 24 cards"
+  })
+}
+
 test "of three copies that start together, just one has the diary" with scenarios {
   set_time_limit(120s)
   on_a_machine(() => {
