@@ -160,6 +160,61 @@ test "a file that something else has changed is left as it is" {
   expect Fs.files == files
 }
 
+type Step = start | save | save_and_lose_power | quit | write_over | replace_with_a_copy
+
+// A run that's saving, with the number of nights in the diary that it last saw.
+type Run { file: DiaryFile, night_count: Int }
+
+// The model knows only what the file holds, and which run has taken it.
+test "however runs and exact copies take turns, just one run saves, and no save is lost" {
+  var rng = random.new(each(0..20)), runs: [Run?; 3] = [none, none, none]
+  var night_count = 0, holder: Int? = none
+  save_diary(diary_of(0))
+  for _ in 0..100 {
+    (step, who) = (Step.all[rng.below(Step.all.size)], rng.below(3))
+    contents = contents_for(diary_of(night_count))
+    match step {
+      :start => if runs[who] is none {
+        if holder is not none {
+          expect open("diary") fails :in_use
+        } else {
+          (runs[who], holder) = (Run { file: open("diary").0, night_count }, who)
+        }
+      }
+      :save | :save_and_lose_power => {
+        var run = runs[who].take() else continue
+        before = contents_for(diary_of(run.night_count))
+        after = contents_for(diary_of(run.night_count + 1))
+        if run.night_count != night_count {
+          expect run.file.save(before, after) fails :out_of_reach
+        } else if holder is some(other) and other != who {
+          expect run.file.save(before, after) fails :in_use
+        } else {
+          run.file.save(before, after)
+          night_count += 1
+          (runs[who], holder) = (Run { file: take run.file, night_count }, who)
+          if step is :save_and_lose_power {
+            (runs, holder) = ([none, none, none], none)
+            Disk.restart(rng.below(4))
+            save_diary(saved_diary())  // This tidies the file, as the next start would.
+          }
+        }
+      }
+      :quit => {
+        runs[who] = none
+        if holder == who { holder = none }
+      }
+      :write_over => io.open_to_write("diary", create: false).write_at(0, contents)
+      :replace_with_a_copy => {
+        io.save("diary", contents, durable: false)
+        holder = none
+      }
+    }
+
+    expect Fs.files.get("diary") == contents_for(diary_of(night_count))
+  }
+}
+
 test "a full disk leaves the file as it was" {
   Fs.files["diary"] = each(List<u8>(), contents_for(diary_of(1)))
   files = copy Fs.files

@@ -292,6 +292,28 @@ test "an exact copy of the diary is in use if another run takes it first" with s
   })
 }
 
+test "if a turn and another run reach an exact copy together, just one has it" with scenarios {
+  set_time_limit(120s)
+  on_a_machine(() => {
+    first = start("--night 1")
+    _ = press(first, "ag")
+    replace_with_a_copy()
+    second = simulate(only: [], () => {
+      started = launch("")
+      first.type_text("ge")
+      wait(10m)
+      started
+    })
+
+    [refused] = [first, second].filter(run => shown(run).title.ends_with("not saved"))
+      else panic("they show {[first, second].map(shown)}")
+    expect shown(refused).notice == in_use
+    turn = if shown(first).notice == in_use { 1 } else { 2 }
+    for run in [first, second] { quit(run) }
+    expect shown(start("")).title == "night 1 · turn {turn} · 24 cards"
+  })
+}
+
 test "of three copies that start together, just one has the diary" with scenarios {
   set_time_limit(120s)
   on_a_machine(() => {
