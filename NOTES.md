@@ -64,6 +64,9 @@ None.
   and "out of reach" if it can't be read or written. That includes having no home folder, and a file
   that's removed or swapped for another diary during play. One that has something added to it during
   play is "damaged", as it would be at the start.
+- If an exact copy replaces the file during play, the next save moves to it without a word, and
+  keeps other copies of the game out from then on. If one of them took it first it's "in use", or
+  "out of reach" once that one has changed it, since it then holds another diary.
 - Once it can't save, it leaves the file alone for the rest of the run. Nights open at their deal,
   even the one whose opening couldn't be saved. `l` repeats the reason, and leaves cards in hand.
   However you quit, standard error names the file and the reason.

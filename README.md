@@ -49,6 +49,8 @@ screen, or the next one if you left that asleep.
 fewest turns in which you've fallen asleep on it. Mark a night with `↑` and `↓`, or type any night's
 number, and press `Enter` to open it. `Esc` goes back to the game.
 
+If the file is replaced during play by an exact copy, as syncing does, saving goes on there.
+
 If the file is damaged, in use by another copy or out of reach, the game says so and you can still
 play. The title then ends with "not saved", the file is left alone, nights open at their deal, and
 `n` asks before it gives up a game. To start afresh after damage, quit, and rename or remove the
@@ -130,7 +132,8 @@ checked at run time wherever the compiler can't prove them.
   a power cut or a failing disk. Those are simulated at each step of a save, and the built program is
   also killed as it saves.
 - That a damaged file is noticed and left alone, including one with random bytes, text or another
-  diary after its own, and that only one copy has the diary at a time.
+  diary after its own, and that only one copy has the diary at a time, even as exact copies replace
+  the file.
 - That a run starts from the diary in its file, and the diary's page: its order, its words and its
   keys. Random play across nights and restarts is compared with a model.
 - That starting and playing stay quick with 1,000 nights, in the built program.

@@ -108,8 +108,8 @@ pub fn open(path: Path) -> (DiaryFile, Diary, List<u8>) fails Trouble {
   }
 }
 
-fn lock(path: Path) -> io.File {
-  file = io.open_to_write(path)
+fn lock(path: Path, create: Bool = true) -> io.File {
+  file = io.open_to_write(path, create)
   file.lock(0s) catch io.Error { reason: :busy, .. } { fail Trouble.in_use }
 
   // Another run may have just put a new diary in this one's place.
@@ -125,12 +125,16 @@ fn read_contents(file: io.File) -> List<u8> {
 
 // Replaces the contents, unless something else has changed them since they were `before`. Wherever
 // this stops, the file holds either the old diary or the new one.
-pub fn DiaryFile.save(self, before: [u8], after: [u8]) fails Trouble {
+pub fn DiaryFile.save(edit self, before: [u8], after: [u8]) fails Trouble {
   {
     // Opening it again shows whether it still has its name, and may still be written.
     file = io.open_to_write(@path, create: false)
+
+    // If another run is opening a copy just now, there's a spare after the same diary.
+    if not @is_locked(file) and read_contents(file).starts_with(before) { @move_to_copy() }
+
     found = read_contents(file)
-    if found != before or not file.stat().is_same_file(@locked.stat()) {
+    if found != before or not @is_locked(file) {
       fail if diary_in(found) is none { Trouble.damaged } else { Trouble.out_of_reach }
     }
 
@@ -148,6 +152,16 @@ pub fn DiaryFile.save(self, before: [u8], after: [u8]) fails Trouble {
   } catch io.Error(_) {
     fail Trouble.out_of_reach
   }
+}
+
+fn DiaryFile.is_locked(self, file: io.File) -> Bool { file.stat().is_same_file(@locked.stat()) }
+
+// Takes the file that has replaced the diary. Whatever put it there may not have synced it, and a
+// power cut mustn't bring the old one back.
+fn DiaryFile.move_to_copy(edit self) {
+  @locked = lock(@path, create: false)
+  @locked.sync()
+  io.sync_parent(@path)
 }
 
 fn write(file: io.File, at: Size, contents: [u8]) {

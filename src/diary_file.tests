@@ -31,7 +31,7 @@ fn diary_sized(size: Int) -> Diary {
 }
 
 fn save_diary(kept: Diary) {
-  (file, _, contents) = open("diary")
+  var (file, _, contents) = open("diary")
   file.save(contents, contents_for(kept))
 }
 
@@ -108,7 +108,7 @@ test "two diaries that are joined are damaged, even if either one's last save wa
 }
 
 test "only one run has the diary, however often it saves, until it lets go" {
-  (file, _, contents) = open("diary")
+  var (file, _, contents) = open("diary")
   expect open("diary") fails :in_use
   file.save(contents, contents_for(diary_of(1)))
   file.save(contents_for(diary_of(1)), contents_for(diary_of(2)))
@@ -125,10 +125,25 @@ test "a missing folder, a folder, a device and a forbidden file are out of reach
   expect Fs.files.keys() == ["folder/diary"]
 }
 
+// The fake disk also lists a file that has lost its name, for as long as it's open.
+fn named_files() -> Map<Text, List<u8>> {
+  var files = copy Fs.files
+  files.retain((name, _) => not name.starts_with("\x00"))
+  files
+}
+
 test "a file that something else has changed is left as it is" {
   save_diary(diary_of(1))
-  (file, _, contents) = open("diary")
-  trouble = match each("written over", "cut", "added to", "restored", "replaced", "removed") {
+  var (file, _, contents) = open("diary")
+  trouble = match each(
+    "written over",
+    "cut",
+    "added to",
+    "restored",
+    "replaced by a longer file",
+    "replaced",
+    "removed",
+  ) {
     "written over" => {
       io.open_to_write("diary").write_at(0, "hello")
       Trouble.damaged
@@ -145,8 +160,12 @@ test "a file that something else has changed is left as it is" {
       io.open_to_write("diary").write_at(0, contents_for(diary_of(5)))
       :out_of_reach
     }
+    "replaced by a longer file" => {
+      io.save("diary", contents + "hello".bytes)
+      :damaged
+    }
     "replaced" => {
-      io.save("diary", contents)  // The bytes are the same, but another run could lock this one.
+      io.save("diary", contents_for(diary_of(5)))
       :out_of_reach
     }
     else => {
@@ -155,9 +174,16 @@ test "a file that something else has changed is left as it is" {
     }
   }
 
-  files = copy Fs.files
+  files = named_files()
   expect file.save(contents, contents_for(diary_of(2))) fails trouble
-  expect Fs.files == files
+  expect named_files() == files
+}
+
+test "an exact copy is in use while another run is in the middle of its first save there" {
+  var (file, _, contents) = open("diary")
+  io.save("diary", with_spare(contents))
+  _other = open("diary")
+  expect file.save(contents, contents_for(diary_of(1))) fails :in_use
 }
 
 type Step = start | save | save_and_lose_power | quit | write_over | replace_with_a_copy

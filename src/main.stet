@@ -33,6 +33,14 @@ const time_to_stop = 5s
 // `saved` is what the diary's file holds.
 type State { app: App, saved: List<u8> = [] }
 
+// A save may move to another file. The view runs as a task on a copy of the state, and an open file
+// can't be copied, so the view borrows it from here.
+shared type Slot { file: DiaryFile? }
+
+shared port OpenDiary = Slot { exchange }
+
+fn Slot.exchange(edit self, take file: DiaryFile?) -> DiaryFile? { replace(edit @file, file) }
+
 // Returns none if there's no home folder to look in.
 fn diary_path(options: Options) -> Path? {
   if options.diary is some(file) { return file.path() }
@@ -56,17 +64,17 @@ fn open_diary(path: Path?) -> (DiaryFile, Diary, List<u8>) {
 }
 
 fn start(asked: Night?, path: Path?) -> (State, DiaryFile?) {
-  (file, kept, saved) = open_diary(path) catch trouble {
+  var (file, kept, saved) = open_diary(path) catch trouble {
     return (State { app: first_night(asked, Diary.new(), trouble) }, none)
   }
 
   // This saves even if nothing has changed, to find out now whether it can.
   var state = State { app: first_night(asked, kept, none), saved }
-  save(file, edit state, even_if_unchanged: true)
+  save(edit file, edit state, even_if_unchanged: true)
   (state, file)
 }
 
-fn save(file: DiaryFile, edit state: State, even_if_unchanged: Bool = false) {
+fn save(edit file: DiaryFile, edit state: State, even_if_unchanged: Bool = false) {
   if state.app.trouble is none {
     contents = diary_file.contents_for(state.app.diary)
     if contents == state.saved and not even_if_unchanged { return }
@@ -84,14 +92,16 @@ fn save(file: DiaryFile, edit state: State, even_if_unchanged: Bool = false) {
 }
 
 // Takes over the terminal, runs the view until it ends, and then puts the terminal back.
-fn run_on_screen(edit state: State, file: DiaryFile?) -> ui.Ending {
+fn run_on_screen(edit state: State) -> ui.Ending {
   (ending, received) = terminal.full_screen(time_to_stop, screen => with ScreenIo = screen.io() {
     options = ui.Options { uses_mouse: false, uses_alt: false }
     ui.run(edit state, options, (edit draft, edit provider) => with ui.View = edit provider {
       view.show(edit draft.app)
 
       // Nothing is painted until this closure returns, so a change is saved before it's shown.
-      if file is some(opened) { save(opened, edit draft) }
+      var file = OpenDiary.exchange(none)
+      if edit file is some(opened) { save(edit opened, edit draft) }
+      _ = OpenDiary.exchange(file)
     })
   })
 
@@ -108,7 +118,7 @@ fn play(options: Options) -> ui.Ending {
 
   path = diary_path(options)
   var (state, file) = start(options.night, path)
-  ending = run_on_screen(edit state, file)
+  ending = with OpenDiary = Slot { file } { run_on_screen(edit state) }
   if state.app.trouble is some(trouble) {
     name = path?.display() else "$HOME/.coolside"
     Log.line("coolside: {system.unquoted_line("{name}: {words.not_saving(trouble)}")}")
@@ -120,7 +130,7 @@ fn play(options: Options) -> ui.Ending {
 pub fn main() -> u8 {
   // Play starts with the cards of the night that was asked for, or else the diary's or a random
   // one.
-  claim before run_on_screen(state, _) {
+  claim before run_on_screen(state) {
     game.first_layout(state.app.game) == deal.for_night(state.app.night)
       and state.app.held is none
       and any cli.read<Options>(_, _, _, _, _) returned options {
