@@ -10,6 +10,7 @@ const down = "\x1b[B"
 const turned = "You turn the pillow over."
 const used = "You've already turned the pillow tonight."
 const drifted = "A whole run drifts off. Your eyes grow heavy."
+const only_the_pillow = "No run can be laid. Pick one up and turn it with t, or press u to undo."
 
 // What the game's rows of text say.
 data Shown {
@@ -111,9 +112,28 @@ test "t does nothing once you're asleep, whether or not the pillow was turned" {
   expect press(edit app, "t").notice == drifted and app == before
 }
 
+test "it says when the pillow is the only move, until cards are picked up" {
+  var app = opened(1)
+  expect press(edit app, "bg").prompt == only_the_pillow
+  expect press(edit app, "a").prompt.starts_with("Holding 1 card.")
+  expect press(edit app, "t") == Shown { title: "night 1 · turn 2 · 24 cards", notice: turned }
+}
+
+test "undoing a pillow that left you stuck says that it's the only move again" {
+  var app = opened(1)
+  expect press(edit app, "bgbt").prompt
+    == "You're stuck, with no legal move left. Press u to undo, or n for a new deal."
+  expect press(edit app, "u") == Shown {
+    title: "night 1 · turn 1 · 24 cards",
+    notice: "You roll back over.",
+    prompt: only_the_pillow,
+  }
+}
+
 test "a hint says to turn the pillow when only that can win, and counts down to sleep" {
   var app = opened(1)
-  expect press(edit app, "bg") == Shown { title: "night 1 · turn 1 · 24 cards" }
+  expect press(edit app, "bg")
+    == Shown { title: "night 1 · turn 1 · 24 cards", prompt: only_the_pillow }
   expect press(edit app, "h").notice
     == "Found a win in 31 moves. Turn the pillow on 1 card of pile a, with t."
   for left in reverse 1..=31 {

@@ -147,6 +147,19 @@ test "a pillow that was turned stays turned after a kill, until it's undone" wit
   })
 }
 
+test "a night that reopens with the pillow as its only move says so" with scenarios {
+  on_a_machine(() => {
+    first = start("--night 1")
+    _ = press(first, "bg")
+    quit(first)
+    expect shown(start("")) == Shown {
+      title: "night 1 · turn 1 · 24 cards",
+      notice: "Welcome back.",
+      prompt: "No run can be laid. Pick one up and turn it with t, or press u to undo.",
+    }
+  })
+}
+
 test "a best gets better, and outlasts undoing and a slower win" with scenarios {
   set_time_limit(120s)
   on_a_machine(() => {
