@@ -139,7 +139,9 @@ fn Model.read_hint(edit self, said: Str) {
 fn Model.prompt(self) -> Text {
   if @now().is_clear() { return "You're asleep, after {@layouts.size - 1} turn" }
   if @has_ended() { return "You're stuck" }
-  if @held is some(hand) { "Holding {hand.count} card" } else { "Press a pile's letter" }
+  if @held is some(hand) { return "Holding {hand.count} card" }
+  can_lay = @now().legal_moves().any(move => move.to != move.from)
+  if can_lay { "Press a pile's letter" } else { "No run can be laid" }
 }
 
 fn Model.check(self, shown: Frame) {
@@ -223,6 +225,7 @@ test "after every key, the screen shows what the model says" {
   // The games get as far as each kind of message.
   wanted = [
     "You're stuck",
+    "No run can be laid",
     "You're asleep",
     "A whole run",
     "You turn",

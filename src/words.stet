@@ -113,6 +113,17 @@ pub fn prompt(app: App) -> Text {
   claim result.starts_with("You're stuck")
     == (not shown.is_clear() and every move: Move { not layout.is_legal(shown, move) })
 
+  // With empty hands, it asks for a run only if one can be laid, and otherwise for the pillow.
+  spec can_lay = any move: Move { move.from != move.to and layout.is_legal(shown, move) }
+  claim result.starts_with("Press a pile's letter") == (app.held is none and can_lay)
+  claim result.starts_with("No run can be laid")
+    == (app.held is none and not can_lay and not shown.is_clear() and not shown.is_pillow_turned)
+
+  // So that advice can always be taken.
+  claim if result.starts_with("No run can be laid") {
+    any move: Move { move.from == move.to and layout.is_legal(shown, move) }
+  }
+
   match app.game.layout.status() {
     :asleep =>
       "You're asleep, after {app.game.turns_played().with_noun("turn", "turns")}. Good night."
