@@ -27,6 +27,7 @@ None.
 15. A game never has the pillow turned twice in it.
 16. Turning the pillow flips just the cards in hand, and moves no card to another pile.
 17. The game never erases what it didn't write, within the limit that README.md gives.
+18. I'm told that no run can be laid only when the pillow is my one way on.
 
 ## Other rules
 - Picking up, putting back and asking for a hint take no turn, so nothing warms.
@@ -35,6 +36,8 @@ None.
   the turn gives it back. A night reopens with its pillow as it was left.
 - `t` takes no turn with empty hands, or once the pillow is used, and any cards stay in hand. It
   does nothing when you're asleep. The "Holding" row offers it until it's used.
+- When the pillow is the only legal move and your hands are empty, the row that asks for a pile's
+  letter says instead that no run can be laid, and to turn one with `t` or undo.
 - After the pillow is turned, a pile can grow too tall for the screen. The outlines on it, and then
   its deepest cards, are then drawn two to a row, to be read from left to right. Such a card shows
   its upper number and the warmth of both faces.

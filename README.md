@@ -85,6 +85,8 @@ noticed.
   to another pile. With empty hands, once it's used or when you're asleep, the game and any cards in
   hand stay as they were.
 - No turn leaves a covered face too warm, so the pillow never lands on one.
+- The message says that no run can be laid exactly when your hands are empty and turning the pillow
+  is the only legal move.
 - The held pile's own letter only puts the cards back.
 
 **Hints**

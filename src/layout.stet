@@ -115,16 +115,27 @@ pub fn Layout.status(self) -> Status {
     any move: Move { is_legal(self, move) }
   }
 
+  // Any top card can be turned with the pillow.
+  prove every from, pile in @piles {
+    if pile.size > 0 and not @is_pillow_turned { is_legal(self, Move { from, count: 1, to: from }) }
+  }
+
   if @is_clear() { return :asleep }
+  if @can_lay_a_run() or not @is_pillow_turned { :awake } else { :stuck }
+}
+
+// Whether there's a legal move other than turning the pillow.
+pub fn Layout.can_lay_a_run(self) -> Bool {
+  claim result == any move: Move { move.from != move.to and is_legal(self, move) }
 
   // A run lands on its top card, so it can go only where that card could go alone.
   for from in 0..pile_count {
     for to in 0..pile_count {
-      if @refusal(Move { from, count: 1, to }) is none { return :awake }
+      if from != to and @refusal(Move { from, count: 1, to }) is none { return true }
     }
   }
 
-  :stuck
+  false
 }
 
 // Whether the layouts have the same pillow and the same piles, with the same warmth, in any order.

@@ -129,7 +129,8 @@ pub fn prompt(app: App) -> Text {
       "You're asleep, after {app.game.turns_played().with_noun("turn", "turns")}. Good night."
     :stuck => "You're stuck, with no legal move left. Press u to undo, or n for a new deal."
     :awake => match app.held {
-      none => "Press a pile's letter to pick up its run."
+      none if app.game.layout.can_lay_a_run() => "Press a pile's letter to pick up its run."
+      none => "No run can be laid. Pick one up and turn it with t, or press u to undo."
       some(held) =>
         "Holding {held.count.with_noun("card", "cards")}. {keys_for_held(app.game.layout)}"
     }
