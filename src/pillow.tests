@@ -146,6 +146,24 @@ test "a hint says to turn the pillow when only that can win, and counts down to 
   expect app.diary.best(1) == 32
 }
 
+test "after an undo, a hint saves the pillow if it can, though its last win needed it" {
+  (night, count, first_move) = each((u32(698), 29, "b on g"), (9, 27, "c on g"))
+  var app = opened(night)
+  earlier = press(edit app, "baa{down}ggah").notice
+  expect app.notice is some(:hint(:win(moves))) and moves.any(move => move.turns_pillow())
+  if night == 9 { expect earlier.starts_with("Found a win in 28 moves.") }
+
+  expect press(edit app, "uuh").notice
+    == "Found a win in {count} moves. Lay 1 card from {first_move}."
+  for left in reverse 1..=count {
+    hint = press(edit app, "h").notice
+    expect hint.starts_with("Found a win in {left} move") and not hint.contains("pillow")
+    _ = press(edit app, hint.last_bytes(2)[..1])
+  }
+
+  expect press(edit app, "").prompt == "You're asleep, after {count + 1} turns. Good night."
+}
+
 test "a hint's answer doesn't outlast turning the pillow, or undoing that" {
   var app = opened(1), never_asked = opened(1)
   first = press(edit app, "bgh")
