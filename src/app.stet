@@ -47,6 +47,11 @@ pub type App {
   claim if @notice is some(:hint(:win(moves))) { hint.wins(@game.layout, moves) }
   claim if @notice is some(:hint(:no_win)) { hint.is_lost(@game.layout) }
 
+  // Its win turns the pillow only if every win does, however the player came to this layout.
+  claim if @notice is some(:hint(:win(moves))) and hint.spends_pillow(moves) {
+    hint.needs_pillow(@game.layout)
+  }
+
   // A hint leaves cards in hand only if it has found a win.
   claim if @notice is some(:hint(outlook)) and @held is not none { outlook is :win(_) }
 

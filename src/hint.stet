@@ -30,6 +30,17 @@ pub spec fn is_lost(start: Layout) -> Bool {
   every moves: List<Move> { not wins(start, moves) }
 }
 
+pub spec fn spends_pillow(moves: [Move]) -> Bool {
+  any move in moves { move.from == move.to }
+}
+
+// Whether no moves at all win from here without turning the pillow.
+pub spec fn needs_pillow(start: Layout) -> Bool {
+  every moves: List<Move> {
+    if wins(start, moves) { spends_pillow(moves) }
+  }
+}
+
 // Plays the moves by the game's own rules, to see whether they win.
 pub fn replays_to_win(start: Layout, moves: [Move]) -> Bool {
   claim result == wins(start, moves)
@@ -50,6 +61,7 @@ pub fn replays_to_win(start: Layout, moves: [Move]) -> Bool {
 pub fn look_ahead(start: Layout, budget: Size = usual_budget) -> Outlook {
   claim if result is :win(moves) { wins(start, moves) }
   claim if result is :no_win { is_lost(start) }
+  claim if result is :win(moves) and spends_pillow(moves) { needs_pillow(start) }
 
   var outlook = search(start, budget, saves_pillow: not start.is_pillow_turned)
   if outlook is :no_win and not start.is_pillow_turned {
