@@ -28,6 +28,7 @@ None.
 16. Turning the pillow flips just the cards in hand, and moves no card to another pile.
 17. The game never erases what it didn't write, within the limit that README.md gives.
 18. I'm told that no run can be laid only when the pillow is my one way on.
+19. A hint's win turns the pillow only if there's no win without it, however I came to that layout.
 
 ## Other rules
 - Picking up, putting back and asking for a hint take no turn, so nothing warms.
@@ -44,7 +45,9 @@ None.
 - A refused run stays in hand, so that another pile can be tried.
 - Following the hints wins in as many moves as the first one said, which may not be the fewest.
 - A hint saves the pillow. It searches again with it only if it has found that there's no win
-  without it. When that's the move to make, it picks up the cards and says to press `t`.
+  without it. When that's the move to make, it picks up the cards and says to press `t`. Such a
+  win is forgotten if you undo to before the turn at which it was found, and the next hint searches
+  afresh.
 - A hint gives up after about 30,000 layouts in either search, and then says to undo and ask again.
   It puts back any cards in hand and undoes nothing itself, so you may still play on.
 - Asking for a hint again gives the same answer with no wait, until a turn is played or undone or

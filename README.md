@@ -94,6 +94,8 @@ noticed.
   follow the hints, you win in that many moves, even if you put the cards back and pick them up
   yourself. Each win is also played through before it's first shown, as a check.
 - A hint says that there's no way to win only if no moves at all can win, even with the pillow.
+- A hint's win turns the pillow, first or later, only if no moves at all can win without it, however
+  you came to that layout.
 - A hint picks up cards only for the first move of a win that it has found. Any other hint leaves
   your hands empty, and tells you to undo.
 - Asking again gives the same answer without searching, until a turn is played or undone or a night
@@ -145,7 +147,6 @@ checked at run time wherever the compiler can't prove them.
   piles that are drawn two cards to a row and other sizes of window have tests of their own.
 - The rest of each message, such as the number of moves and the piles that a hint names. That
   includes the words about the pillow, and when `t` is offered.
-- That a hint saves the pillow where it can. After an undo it sometimes doesn't (see REVIEWS.md).
 - That the search finds wins once play has left the deal, and doesn't just give up. Doing what the
   hints say is also played out to sleep, from random openings.
 - That holding down `h` takes about as long as one hint, in the built program.

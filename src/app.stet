@@ -40,6 +40,7 @@ pub type App {
   // What's left of the last win that a hint found. Hints keep to it while it still wins, since a
   // fresh search each turn could lead the player around in a circle.
   plan: List<Move> = [],
+  plan_turn: Size = 0,  // The turn at which that win was found.
   // What the last hint said, until a turn is played or undone.
   answer: Outlook? = none,
 }
@@ -50,6 +51,13 @@ pub type App {
   // Its win turns the pillow only if every win does, however the player came to this layout.
   claim if @notice is some(:hint(:win(moves))) and hint.spends_pillow(moves) {
     hint.needs_pillow(@game.layout)
+  }
+
+  // A win that needed the pillow is kept only while play has gone on from where it was found.
+  claim if hint.spends_pillow(@plan) {
+    @plan_turn <= @game.past.size and every turn in @plan_turn..=@game.past.size {
+      hint.is_past_saving_pillow(game.layout_at(@game, turn))
+    }
   }
 
   // A hint leaves cards in hand only if it has found a win.
@@ -106,6 +114,7 @@ pub type App {
     choose,
     turn_pillow,
     lay,
+    undo,
     ask_for_hint,
     ask_for_new_deal,
     open,
@@ -277,11 +286,13 @@ pub fn App.turn_pillow(edit self) {
 fn App.lay(edit self, move: Move) {
   @notice = if move.turns_pillow() { :turned_pillow } else { none }
   cards_before = @game.layout.card_count()
+  spec before = @game.layout
   if @game.play(move) is some(refusal) {
     @notice = :refused(move, refusal)
     return
   }
 
+  proof hint.playing_on_saves_no_pillow(before, move)
   @diary.note(@night, @game)
   (@held, @answer) = (none, none)
   if @plan.first() == move { _ = @plan.remove(0) }
@@ -320,10 +331,22 @@ pub fn App.undo(edit self) {
 
   claim @held is none
 
+  // A hint's win is forgotten only if it turns the pillow, and this undoes a turn that led to it.
+  claim if hint.spends_pillow(old @plan) and @game.past.size < @plan_turn {
+    @plan.size == 0
+  } else {
+    @plan == old @plan
+  }
+
   @held = none
   if @game.undo() {
     @diary.note(@night, @game)
     (@notice, @answer) = (:undone, none)
+
+    // The plan may still win from an earlier layout, but so may moves that save the pillow.
+    if @game.turns_played() < @plan_turn and @plan.any(move => move.turns_pillow()) {
+      @plan.clear()
+    }
   } else {
     @notice = :nothing_to_undo
   }
@@ -349,8 +372,12 @@ pub fn App.ask_for_hint(edit self) {
   claim if (old @answer) is not none { @answer == old @answer and hint.look_ahead never called }
 
   if @game.layout.status() is not :awake { return }
+  proof hint.pillow_is_spent_once(@game.layout, @plan)
   outlook = @answer else outlook_for(@game.layout, @plan)
-  if outlook is :win(moves) { @plan = moves }
+  if outlook is :win(moves) and moves != @plan {
+    (@plan, @plan_turn) = (moves, @game.turns_played())
+  }
+
   @held = outlook.next_move().map(move => Held { from: move.from, count: move.count })
   @notice = :hint(outlook)
   @answer = outlook

@@ -34,11 +34,19 @@ pub spec fn spends_pillow(moves: [Move]) -> Bool {
   any move in moves { move.from == move.to }
 }
 
+// Unlike a list in code, this has no limit on its size, so a proof can put one more move before it.
+pub spec data Line { moves: List<Move> }
+
 // Whether no moves at all win from here without turning the pillow.
 pub spec fn needs_pillow(start: Layout) -> Bool {
-  every moves: List<Move> {
-    if wins(start, moves) { spends_pillow(moves) }
+  every line: Line {
+    if wins(start, line.moves) { spends_pillow(line.moves) }
   }
+}
+
+// Whether the pillow is spent already, or is needed.
+pub spec fn is_past_saving_pillow(start: Layout) -> Bool {
+  start.is_pillow_turned or needs_pillow(start)
 }
 
 // Plays the moves by the game's own rules, to see whether they win.
@@ -72,6 +80,10 @@ pub fn look_ahead(start: Layout, budget: Size = usual_budget) -> Outlook {
     panic("the search's moves don't win")
   }
 
+  prove if outlook is :win(moves) and start.is_pillow_turned { not spends_pillow(moves) } by {
+    if outlook is :win(moves) { pillow_is_spent_once(start, moves) }
+  }
+
   outlook
 }
 
@@ -94,7 +106,10 @@ spec fn grows_from(start: Layout, nodes: [Node]) -> Bool {
 // A best-first search, so its wins are short but may not be the shortest.
 fn search(start: Layout, budget: Size, saves_pillow: Bool) -> Outlook {
   claim if result is :win(moves) { wins(start, moves) }
-  claim if result is :no_win and not saves_pillow { is_lost(start) }
+  claim if result is :win(moves) and saves_pillow { not spends_pillow(moves) }
+  claim if result is :no_win {
+    if saves_pillow { needs_pillow(start) } else { is_lost(start) }
+  }
 
   if start.is_clear() { return :win([]) }
   var nodes: List<Node> = [Node { layout: start, turns: 0, origin: none }]
@@ -104,10 +119,9 @@ fn search(start: Layout, budget: Size, saves_pillow: Bool) -> Outlook {
   while waiting.pop((a, b) => a < b) is some((_, at)) {
     // Once nothing is waiting, every move from a node leads to a node, so no moves can win.
     invariant grows_from(start, nodes) and none_is_clear(nodes) and are_fingerprints(seen, nodes)
+    invariant if saves_pillow { none_turns_pillow(nodes) }
     invariant every i, node in nodes {
-      if not saves_pillow {
-        is_waiting(waiting.items(), i) or is_explored(nodes, node.layout)
-      }
+      is_waiting(waiting.items(), i) or is_explored(nodes, node.layout, saves_pillow)
     }
 
     if nodes.size > budget { return :unsure }
@@ -116,14 +130,13 @@ fn search(start: Layout, budget: Size, saves_pillow: Bool) -> Outlook {
     for tried, move in moves {
       invariant grows_from(start, nodes) and at < nodes.size and nodes[at].layout == current
       invariant none_is_clear(nodes) and are_fingerprints(seen, nodes)
+      invariant if saves_pillow { none_turns_pillow(nodes) }
       invariant every i, node in nodes {
-        if not saves_pillow {
-          i == at or is_waiting(waiting.items(), i) or is_explored(nodes, node.layout)
-        }
+        i == at or is_waiting(waiting.items(), i) or is_explored(nodes, node.layout, saves_pillow)
       }
 
       invariant every earlier in moves[..tried] {
-        if not saves_pillow { leads_to_a_node(nodes, current, earlier) }
+        if is_tried(earlier, saves_pillow) { leads_to_a_node(nodes, current, earlier) }
       }
 
       if saves_pillow and move.turns_pillow() { continue }
@@ -138,7 +151,7 @@ fn search(start: Layout, budget: Size, saves_pillow: Bool) -> Outlook {
       is_won = next.is_clear()
       waiting.push((untidiness(next) * 3 + turns, nodes.size), (a, b) => a < b)
       nodes.push(Node { layout: next, turns, origin: (at, move) })
-      proof adding_keeps_nodes(before, nodes)
+      proof adding_keeps_nodes(before, nodes, saves_pillow)
       if is_won { return :win(moves_to(nodes, nodes.size - 1)) }
     }
   }
@@ -146,7 +159,13 @@ fn search(start: Layout, budget: Size, saves_pillow: Bool) -> Outlook {
   prove every moves: List<Move> {
     if not saves_pillow { not wins(start, moves) }
   } by {
-    no_node_wins(nodes, start, moves)
+    no_node_wins(nodes, start, moves, saves_pillow)
+  }
+
+  prove every line: Line {
+    if not spends_pillow(line.moves) { not wins(start, line.moves) }
+  } by {
+    no_node_wins(nodes, start, line.moves, saves_pillow)
   }
 
   :no_win
@@ -155,10 +174,12 @@ fn search(start: Layout, budget: Size, saves_pillow: Bool) -> Outlook {
 fn moves_to(nodes: [Node], end: Size) -> List<Move> {
   proved require end < nodes.size and grows_from(nodes[0].layout, nodes)
   claim if nodes[end].layout.is_clear() { wins(nodes[0].layout, result) }
+  claim if none_turns_pillow(nodes) { not spends_pillow(result) }
 
   var moves = List<Move>(), at = end
   while nodes[at].origin is some((parent, move)) {
     invariant if nodes[end].layout.is_clear() { wins(nodes[at].layout, moves.reversed()) }
+    invariant if none_turns_pillow(nodes) { not spends_pillow(moves) }
 
     moves.push(move)
     at = parent

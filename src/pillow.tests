@@ -1,6 +1,7 @@
 // Turning the pillow, by its keys.
 import extra/term_ui as ui
 import ./app { App }
+import ./board
 import ./deal { Night }
 import ./diary { Diary }
 import ./samples { layout_of, text_of }
@@ -162,6 +163,24 @@ test "after an undo, a hint saves the pillow if it can, though its last win need
   }
 
   expect press(edit app, "").prompt == "You're asleep, after {count + 1} turns. Good night."
+}
+
+test "a win that needs the pillow goes on counting down after a slip is undone" {
+  var app = opened(9)
+  _ = press(edit app, "baa{down}gga")
+  for left in reverse 1..=28 {
+    hint = press(edit app, "h").notice
+    expect hint.starts_with("Found a win in {left} move")
+    hinted = app.held?.from
+    for slip in app.game.layout.legal_moves() {
+      if slip.from != hinted and not slip.turns_pillow() {
+        _ = press(edit app, "\x1b{board.letter(slip.from)}{board.letter(slip.to)}u")
+      }
+    }
+
+    expect press(edit app, "h").notice == hint
+    _ = press(edit app, hint.last_bytes(2)[..1])
+  }
 }
 
 test "a hint's answer doesn't outlast turning the pillow, or undoing that" {

@@ -69,6 +69,12 @@ spec fn none_is_clear(nodes: [Node]) -> Bool {
   every node in nodes { not node.layout.is_clear() }
 }
 
+spec fn none_turns_pillow(nodes: [Node]) -> Bool {
+  every node in nodes {
+    if node.origin is some((_, move)) { move.from != move.to }
+  }
+}
+
 spec fn are_fingerprints(seen: Set<Fingerprint>, nodes: [Node]) -> Bool {
   every key in seen {
     any node in nodes { is_fingerprint_of(key, node.layout) }
@@ -92,19 +98,26 @@ spec fn leads_to_a_node(nodes: [Node], current: Layout, move: Move) -> Bool {
     and is_reached(nodes, current.after(move))
 }
 
-// Whether every legal move from this layout has been followed.
-spec fn is_explored(nodes: [Node], current: Layout) -> Bool {
+spec fn is_tried(move: Move, saves_pillow: Bool) -> Bool {
+  move.from != move.to or not saves_pillow
+}
+
+// Whether every legal move that the search tries has been followed from this layout.
+spec fn is_explored(nodes: [Node], current: Layout, saves_pillow: Bool) -> Bool {
   opaque
   every move: Move {
-    if layout.is_legal(current, move) { leads_to_a_node(nodes, current, move) }
+    if layout.is_legal(current, move) and is_tried(move, saves_pillow) {
+      leads_to_a_node(nodes, current, move)
+    }
   }
 }
 
 // If every move from a node leads to a node, and none is clear, no moves can ever reach a clear
 // layout.
-proof fn no_node_wins(nodes: [Node], current: Layout, moves: [Move]) {
-  require none_is_clear(nodes), every node in nodes { is_explored(nodes, node.layout) }
-  require is_reached(nodes, current)
+proof fn no_node_wins(nodes: [Node], current: Layout, moves: [Move], saves_pillow: Bool) {
+  require none_is_clear(nodes),
+    every node in nodes { is_explored(nodes, node.layout, saves_pillow) }
+  require is_reached(nodes, current), not (saves_pillow and spends_pillow(moves))
   claim not wins(current, moves)
   decreases moves.size
 
@@ -114,17 +127,24 @@ proof fn no_node_wins(nodes: [Node], current: Layout, moves: [Move]) {
     prove every node in nodes {
       if layout.is_rearranged(current, node.layout) { is_reached(nodes, current.after(first)) }
     } by {
-      move_stays_among_nodes(nodes, current, first, node.layout)
+      move_stays_among_nodes(nodes, current, first, node.layout, saves_pillow)
     }
 
-    no_node_wins(nodes, current.after(first), moves[1..])
+    no_node_wins(nodes, current.after(first), moves[1..], saves_pillow)
   }
 }
 
 // The search followed the moves of a layout with the same piles, and that does for this one too.
-proof fn move_stays_among_nodes(nodes: [Node], current: Layout, move: Move, alike: Layout) {
-  require layout.is_rearranged(current, alike), is_explored(nodes, alike)
+proof fn move_stays_among_nodes(
+  nodes: [Node],
+  current: Layout,
+  move: Move,
+  alike: Layout,
+  saves_pillow: Bool,
+) {
+  require layout.is_rearranged(current, alike), is_explored(nodes, alike, saves_pillow)
   require layout.is_legal(current, move), current.after(move) returns _
+  require is_tried(move, saves_pillow)
   claim is_reached(nodes, current.after(move))
 
   layout.legal_move_has_a_twin(current, move, alike)
@@ -155,7 +175,7 @@ proof fn seen_is_reached(seen: Set<Fingerprint>, nodes: [Node], key: Fingerprint
 }
 
 // What was reached stays reached when a node is added.
-proof fn adding_keeps_nodes(before: [Node], nodes: [Node]) {
+proof fn adding_keeps_nodes(before: [Node], nodes: [Node], saves_pillow: Bool) {
   require nodes.size == before.size + 1, before.is_prefix_of(nodes)
   claim is_reached(nodes, nodes[before.size].layout)
   claim every node in before {
@@ -165,6 +185,33 @@ proof fn adding_keeps_nodes(before: [Node], nodes: [Node]) {
   }
 
   claim every node in before {
-    if is_explored(before, node.layout) { is_explored(nodes, node.layout) }
+    if is_explored(before, node.layout, saves_pillow) {
+      is_explored(nodes, node.layout, saves_pillow)
+    }
+  }
+}
+
+pub proof fn pillow_is_spent_once(start: Layout, moves: [Move]) {
+  claim if start.is_pillow_turned and wins(start, moves) { not spends_pillow(moves) }
+  decreases moves.size
+
+  if moves.first() is some(first) and start.is_pillow_turned and wins(start, moves) {
+    pillow_is_spent_once(start.after(first), moves[1..])
+  }
+}
+
+// A win that saved the pillow after this move would have been one before it.
+pub proof fn playing_on_saves_no_pillow(start: Layout, move: Move) {
+  require layout.is_legal(start, move), start.after(move) returns _
+  claim if is_past_saving_pillow(start) { is_past_saving_pillow(start.after(move)) }
+
+  prove every line: Line {
+    if needs_pillow(start) and move.from != move.to and wins(start.after(move), line.moves) {
+      spends_pillow(line.moves)
+    }
+  } by {
+    spec longer = Line { moves: [move] + line.moves }
+    prove wins(start, longer.moves)
+    prove spends_pillow(longer.moves)
   }
 }
