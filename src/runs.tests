@@ -194,6 +194,24 @@ test "a night that's typed is remembered as the last, but isn't kept until it's 
   })
 }
 
+// Sends the text as a terminal that marks pastes does.
+fn paste(run: HostProcess, text: Str) -> Shown { press(run, "\x1b[200~{text}\x1b[201~") }
+
+test "a night's number can be pasted on the diary's page, and a paste plays nothing"
+    with scenarios {
+  on_a_machine(() => {
+    run = start("--night 1")
+    _ = press(run, "agl")
+    page = paste(run, "15{each("\r", "\n", "\r\n")}")
+    expect page == Shown { title: "", prompt: "Open night: 15" }
+    expect paste(run, "q2") == page
+    expect paste(run, " 7").prompt == "Open night: 157"
+    expect press(run, "\r") == Shown { title: "night 157 · turn 0 · 24 cards" }
+    expect paste(run, "ag") == Shown { title: "night 157 · turn 0 · 24 cards" }
+    expect is_at_deal(run, 157)
+  })
+}
+
 test "after a night that was left asleep, the next one opens" with scenarios {
   set_time_limit(120s)
   on_a_machine(() => {
