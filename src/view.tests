@@ -404,3 +404,49 @@ test "a number that's too large is refused and cleared, until the next key" {
   expect screen_after("65 5", "abl{typed}\r").lines().join("|") == expected.join("|")
   expect screen_after("65 5", "abl{typed}\r1") == screen_after("65 5", "abl1")
 }
+
+// What a paste is drawn from.
+const paste_pieces: List<Text> = [
+  "0",
+  "1",
+  "57",
+  "9",
+  "4294967296",
+  " ",
+  "\r",
+  "\n",
+  "\t",
+  "-",
+  "+",
+  "q",
+  "ag",
+  "\x7f",
+  "٣",
+  down,
+]
+
+test "a paste of digits is the same as typing them on the page, and any other does nothing" (
+  choices: List<u8>,
+) {
+  text =
+    choices.first_items(6).map(choice => copy paste_pieces[choice % paste_pieces.size]).join("")
+  pasted_words = text
+    .replace("\r", " ")
+    .replace("\n", " ")
+    .split(' ')
+    .filter(word => word != "")
+    .map(word => "{word}")
+  is_number = pasted_words.size == 1 and pasted_words[0].chars.all(char => char is '0'..='9')
+
+  // In the game, with cards in hand, and on the page with nothing typed, a number and a refusal.
+  for keys in ["", "a", "abl", "abl12", "abl4294967296\r"] {
+    var app = App.new(1, layout_of("65 5")), session = ui.Session.new((76, 20))
+    _ = press(edit app, keys)
+    var expected = copy app
+    if is_number and keys.contains("l") { _ = press(edit expected, pasted_words[0]) }
+
+    session.send_keys("\x1b[200~{text}\x1b[201~", uses_alt: false)
+    expect frame_of(edit session, edit app).text() == press(edit expected, "")
+    expect app == expected and not session.has_quit()
+  }
+}
