@@ -65,6 +65,9 @@ None.
 - A best counts with or without hints or the pillow. The page counts a night as slept if it has one.
 - On the page, the mark stops at the ends, and the game's keys do nothing. A typed number comes
   before the mark. One above 4,294,967,295 is refused and cleared.
+- On the page, a paste of digits counts as typing them, and never opens the night by itself. Spaces
+  and line ends before and after are ignored, but a tab isn't. Any other paste there does nothing,
+  and a paste in the game plays nothing.
 - A missing or empty file is a new diary. Its folder is never made.
 - The diary is "damaged" if the file holds anything else, "in use" if another running copy has it,
   and "out of reach" if it can't be read or written. That includes having no home folder, and a file

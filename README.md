@@ -46,8 +46,8 @@ or at its deal if you left it asleep. Without `--night` you get the night that w
 screen, or the next one if you left that asleep.
 
 `l` lists the nights that you've played, with the latest first. Your *best* for a night is the
-fewest turns in which you've fallen asleep on it. Mark a night with `↑` and `↓`, or type any night's
-number, and press `Enter` to open it. `Esc` goes back to the game.
+fewest turns in which you've fallen asleep on it. Mark a night with `↑` and `↓`, or type or paste
+any night's number, and press `Enter` to open it. `Esc` goes back to the game.
 
 If the file is replaced during play by an exact copy, as syncing does, saving goes on there.
 
@@ -138,8 +138,8 @@ checked at run time wherever the compiler can't prove them.
 - That a damaged file is noticed and left alone, including one with random bytes, text or another
   diary after its own, and that only one copy has the diary at a time, even as exact copies replace
   the file.
-- That a run starts from the diary in its file, and the diary's page: its order, its words and its
-  keys. Random play across nights and restarts is compared with a model.
+- That a run starts from the diary in its file, and the diary's page: its order, its words, its
+  keys and pastes. Random play across nights and restarts is compared with a model.
 - That starting and playing stay quick with 1,000 nights, in the built program.
 - That keys leave the game alone while the window is too small to show it.
 - That the screen shows the game faithfully. After every key of those games, the title, the

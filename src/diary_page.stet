@@ -36,6 +36,13 @@ pub fn Page.type_digit(edit self, digit: Char) {
   @typed.push_char(digit)
 }
 
+// Types the digits, if that's all there is between any spaces and line ends.
+pub fn Page.paste(edit self, text: Str) {
+  digits = text.trim_chars(ascii_set(" \r\n"))
+  if not digits.bytes.all(byte => byte.is_digit()) { return }
+  for digit in digits.chars { @type_digit(digit) }
+}
+
 pub fn Page.erase_digit(edit self) {
   @is_refused = false
   _ = @typed.pop()

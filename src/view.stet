@@ -64,6 +64,12 @@ fn handle_diary_keys(edit app: App) {
     if ui.is_pressed(:char(digit)) { page.type_digit(digit) }
   }
 
+  ui.on_event(event => {
+    :paste(text) = event else return false
+    page.paste(text)
+    true
+  })
+
   // Some terminals send Ctrl-H for Backspace.
   if ui.is_pressed(:backspace) or ui.is_pressed(:char('h'), mods: :ctrl) { page.erase_digit() }
   if ui.is_pressed(:up) { page.move_mark(-1, app.diary.entries.size) }
