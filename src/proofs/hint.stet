@@ -212,6 +212,5 @@ pub proof fn playing_on_saves_no_pillow(start: Layout, move: Move) {
   } by {
     spec longer = Line { moves: [move] + line.moves }
     prove wins(start, longer.moves)
-    prove spends_pillow(longer.moves)
   }
 }
