@@ -56,13 +56,15 @@ play. The title then ends with "not saved", the file is left alone, nights open 
 `n` asks before it gives up a game. To start afresh after damage, quit, and rename or remove the
 file. The next run makes a new diary.
 
-A file with anything after its diary is damaged, unless it looks like a save that was cut short. A
-save first puts a spare copy at a later multiple of 4,096 bytes, with zeros before it. So whatever
-follows the diary is taken for the game's own, and erased, if it's zeros as far as such a multiple,
-or has the start or the end of a diary just where a spare copy's would be. That's the limit. It
-takes in text that's added after a cut-short save, before the game has opened the file again, and a
-second diary that happens to start on such a multiple. One that starts anywhere else is always
-noticed.
+A file with anything after its diary is damaged, unless that looks like what's left of a save that
+was cut short. A save first puts a spare copy at a multiple of 4,096 bytes, with zeros before it.
+So the game takes all that follows the diary for its own, and erases it, in two cases:
+- It starts with zeros, and they reach such a multiple or the end of the file.
+- It has the start or the end of a diary just where a spare copy's would be.
+
+That's the limit of what the file can show. Text that's added after a kill or a power cut, while a
+spare copy is still in the file, is erased with it. So is a second diary that happens to start on
+such a multiple. One that starts anywhere else is always noticed.
 
 ## What's proved
 **Turns**

@@ -1,5 +1,8 @@
 # Reviews
 
+The bugs below have since been fixed, and the questions settled. README.md and NOTES.md say what
+holds today.
+
 ## 2027-01-07, at 2949996
 
 ### Bugs

@@ -62,6 +62,7 @@ fn is_leftover(contents: [u8], start: Size, end: Size) -> Bool {
   }
 
   // A power cut can bring back the last save's spare copy, with the next one's torn over its start.
+  // Its end is left, since a diary grows by only a turn at a time.
   (contents.size - end) % block_size == 0
     and contents.ends_with(contents[start..end].last_items(header_size))
 }
@@ -139,7 +140,8 @@ pub fn DiaryFile.save(edit self, before: [u8], after: [u8]) fails Trouble {
     }
 
     // A new block whose first sync fails stays lost until it's cut off. So any that the front copy
-    // will grow into are written along with the spare, while they still can be.
+    // will grow into are written along with the spare, while they still can be. They start as a
+    // copy does, since zeros could hide the signature of an earlier spare from `is_leftover`.
     first_free = before.size.round_up(block_size)
     filler = after.first_items(max(after.size.round_up(block_size) - first_free, 0))
     write(file, first_free, filler + after) catch e {
