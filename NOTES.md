@@ -2,8 +2,8 @@
 
 ## Open questions
 - An exact copy replaces the diary, and a second copy of the game takes it and plays a turn. The
-  first then finds a file that's both taken and different. It says "out of reach", as it does for any
-  other diary, since it can't tell that the file was once the same. Would "in use" be better?
+  first then finds a file that's both taken and different. It says "out of reach", as it does for
+  any other diary, since it can't tell that the file was once the same. Would "in use" be better?
 
 ## Rules that must always hold
 1. Each card keeps the same two numbers, and no card is lost or doubled.

@@ -91,6 +91,17 @@ fn save(edit file: DiaryFile, edit state: State, even_if_unchanged: Bool = false
   if state.app.trouble is not none { file.release() }
 }
 
+fn borrow_and_save(edit state: State) {
+  var file = OpenDiary.exchange(none) else {
+    // The view outlives a panic in a save, but the file that it had borrowed doesn't.
+    if state.app.trouble is none { state.app.stop_saving(:out_of_reach) }
+    return
+  }
+
+  save(edit file, edit state)
+  _ = OpenDiary.exchange(file)
+}
+
 // Takes over the terminal, runs the view until it ends, and then puts the terminal back.
 fn run_on_screen(edit state: State) -> ui.Ending {
   (ending, received) = terminal.full_screen(time_to_stop, screen => with ScreenIo = screen.io() {
@@ -99,9 +110,7 @@ fn run_on_screen(edit state: State) -> ui.Ending {
       view.show(edit draft.app)
 
       // Nothing is painted until this closure returns, so a change is saved before it's shown.
-      var file = OpenDiary.exchange(none)
-      if edit file is some(opened) { save(edit opened, edit draft) }
-      _ = OpenDiary.exchange(file)
+      borrow_and_save(edit draft)
     })
   })
 

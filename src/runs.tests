@@ -442,8 +442,16 @@ test "a diary that's damaged during play is left alone" with scenarios {
 
 test "whatever fails, the diary opens with all that was shown as saved" with scenarios {
   set_time_limit(120s)
+  check_saves_under_faults()
+}
+
+test "after a panic in the middle of a save, no turn is wrongly shown as saved" with scenarios {
+  check_saves_under_faults(replay: "task_panic(Disk.sync_yielding, 7)")
+}
+
+fn check_saves_under_faults(replay: Str = "") {
   on_a_machine(() => {
-    first = simulate(() => {
+    first = simulate(replay: replay, () => {
       run = start("--night 1")
       for keys in ["ag", "ae", "n"] {
         run.type_text(keys)
