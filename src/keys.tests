@@ -7,13 +7,10 @@ import ./app { App, Held }
 import ./cards
 import ./deal
 import ./layout { Layout, Move }
+import ./player { down, escape, type_in, up }
 import ./samples { layout_of }
-import ./screens { picture_of, picture_on }
-import ./view
+import ./screens { board_row, notice_row, picture_of, picture_on, prompt_row, smallest_window }
 
-const up = "\x1b[A"
-const down = "\x1b[B"
-const escape = "\x1b"
 const letters = "abcdefg"
 const asks_again = "Press n again"
 
@@ -50,7 +47,7 @@ fn Model.press(edit self, key: Str, shown: Frame) {
     } else {
       (@held, @notice) = (none, asks_again)
     }
-    "h" => if not @has_ended() { @read_hint(shown.text().lines()[16]) }
+    "h" => if not @has_ended() { @read_hint(shown.text().lines()[notice_row]) }
     else => @handle_cards(key)
   }
 }
@@ -151,12 +148,14 @@ fn Model.check(self, shown: Frame) {
   expect lines[0].ends_with(
     " night {@night} · turn {@layouts.size - 1} · {card_count} cards{ending}"
   )
-  expect lines[2].starts_with("Clear the bed") == @is_reading_rules
+  expect lines[board_row].starts_with("Clear the bed") == @is_reading_rules
   if @is_reading_rules { return }
 
-  expect lines[16].starts_with(@notice) and lines[16].is_blank() == @notice.is_empty()
-  expect lines[17].starts_with(@prompt())
-  expect lines[17].contains(" t ") == (@prompt().starts_with("Holding") and @pillow_turn is none)
+  expect lines[notice_row].starts_with(@notice)
+    and lines[notice_row].is_blank() == @notice.is_empty()
+  expect lines[prompt_row].starts_with(@prompt())
+  expect lines[prompt_row].contains(" t ")
+    == (@prompt().starts_with("Holding") and @pillow_turn is none)
   if card_count > 0 { expect picture_on(shown) == picture_of(now, @held) }
 }
 
@@ -209,12 +208,10 @@ test "after every key, the screen shows what the model says" {
       model.notice = "The diary is damaged"
     }
 
-    var session = ui.Session.new((76, 20))
+    var session = ui.Session.new(smallest_window)
     for _ in 0..40 {
       key = model.next_key(edit rng)
-      session.send_keys(key, uses_alt: false)
-      shown =
-        session.render((edit provider) => with ui.View = edit provider { view.show(edit app) })
+      shown = type_in(edit session, edit app, key)
       model.press(key, shown)
       expect app.game.layout == model.now()
       model.check(shown)

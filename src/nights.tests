@@ -2,14 +2,13 @@
 // The model keeps whole layouts, where the diary keeps moves.
 import bytes
 import random
-import extra/term_ui as ui
 import ./app { App }
 import ./board { letter }
 import ./cards
 import ./deal
 import ./diary { Diary }
 import ./layout { Layout }
-import ./view
+import ./player { dealt, down, escape, press, text_after }
 
 type Row {
   night: u32,
@@ -55,11 +54,8 @@ fn Model.page(self) -> List<Text> {
 }
 
 // Returns the rows of the screen that aren't blank, without the mark.
-fn press(edit app: App, keys: Str) -> List<Text> {
-  var session = ui.Session.new((76, 20))
-  session.send_keys(keys, uses_alt: false)
-  frame = session.render((edit provider) => with ui.View = edit provider { view.show(edit app) })
-  frame.text()
+fn rows_after(edit app: App, keys: Str) -> List<Text> {
+  text_after(edit app, keys)
     .lines()
     .filter(line => not line.is_blank())
     .map(line => "{line.trim_prefix("▸").trim()}")
@@ -83,13 +79,13 @@ fn play_at_random(edit app: App, edit model: Model, edit rng: random.Rng) {
   move = rng.choice(app.game.layout.legal_moves()) else return
   spare = cards.run_length(app.game.layout.piles[move.from]) - move.count
   last_key = if move.to == move.from { 't' } else { letter(move.to) }
-  _ = press(edit app, "{letter(move.from)}{"\x1b[B".repeat(spare)}{last_key}")
+  _ = press(edit app, "{letter(move.from)}{down.repeat(spare)}{last_key}")
   model.play(move)
 }
 
 test "after every step, the game and the diary's page are the model's" {
   set_time_limit(120s)  // Each hint and each deal is a search.
-  var rng = random.new(each(1, 2)), app = App.opened(1, Diary.new()), model = Model {}
+  var rng = random.new(each(1, 2)), app = dealt(1), model = Model {}
   model.open(1)
   for _ in 0..80 {
     current = copy model.rows[0]
@@ -109,7 +105,7 @@ test "after every step, the game and the diary's page are the model's" {
       }
       4 => if not model.kept().is_empty() {
         row = rng.below(model.kept().size)
-        _ = press(edit app, "l{"\x1b[B".repeat(row)}\r")
+        _ = press(edit app, "l{down.repeat(row)}\r")
         model.open(model.kept()[row].night)
       }
       5 => {
@@ -122,10 +118,10 @@ test "after every step, the game and the diary's page are the model's" {
     }
 
     expect app.game.past.map(past => copy past.value) + [app.game.layout] == model.rows[0].layouts
-    expect press(edit app, "")[0].ends_with(model.rows[0].standing())
-    page = press(edit app, "l")
+    expect rows_after(edit app, "")[0].ends_with(model.rows[0].standing())
+    page = rows_after(edit app, "l")
     expect page[1..page.size - 2] == model.page()
-    _ = press(edit app, "\x1b")
+    _ = press(edit app, escape)
   }
 
   expect model.kept().size > 1 and model.rows.any(row => row.best is not none)

@@ -1,49 +1,29 @@
 // Turning the pillow, by its keys.
-import extra/term_ui as ui
 import ./app { App }
 import ./board
-import ./deal { Night }
-import ./diary { Diary }
+import ./deal
+import ./player { dealt, down, escape, hinted_key, press }
 import ./samples { layout_of, text_of }
-import ./view
+import ./screens { Shown }
 
-const down = "\x1b[B"
 const turned = "You turn the pillow over."
 const used = "You've already turned the pillow tonight."
 const drifted = "A whole run drifts off. Your eyes grow heavy."
 const only_the_pillow = "No run can be laid. Pick one up and turn it with t, or press u to undo."
-
-// What the game's rows of text say.
-data Shown {
-  title: Text,
-  notice: Text = "",
-  prompt: Text = "Press a pile's letter to pick up its run.",
-}
-
-fn press(edit app: App, keys: Str) -> Shown {
-  var session = ui.Session.new((76, 20))
-  session.send_keys(keys, uses_alt: false)
-  frame = session.render((edit provider) => with ui.View = edit provider { view.show(edit app) })
-  lines = frame.text().lines().map(line => "{line.trim()}")
-  title = lines[0].trim_prefix("The Cool Side Patience").trim()
-  Shown { title, notice: lines[16], prompt: lines[17] }
-}
-
-fn opened(night: Night) -> App { App.opened(night, Diary.new()) }
 
 fn pile(app: App, letter: u8) -> Text {
   app.game.layout.piles[letter - 'a'].map(card => "{card.up.number}").join(" ")
 }
 
 test "t flips the cards in hand where they lie, and takes a turn" {
-  var app = opened(1)
+  var app = dealt(1)
   expect press(edit app, "at") == Shown { title: "night 1 · turn 1 · 24 cards", notice: turned }
   expect app.held is none and text_of(app.game.layout) == "5566 3186 8248 2645 7874 6228 -"
   expect app.game.layout.piles.filter_map(each => each.last()?.up.warmth) == [1, 1, 1, 1, 1, 1]
 }
 
 test "the row that begins Holding offers t until it's used" {
-  var app = opened(1)
+  var app = dealt(1)
   offer = "Letter to lay, t to turn, ↑↓ more/fewer, Esc to put back."
   expect press(edit app, "a").prompt == "Holding 1 card. {offer}"
   expect press(edit app, "tb").prompt
@@ -53,13 +33,13 @@ test "the row that begins Holding offers t until it's used" {
 
 test "t flips as many cards as are held" {
   (keys, expected) = each(("c", "7 8 6 5"), ("ct", "7 8 4 3"), ("c{down}t", "7 8 6 4"))
-  var app = opened(3)
+  var app = dealt(3)
   _ = press(edit app, keys)
   expect pile(app, 'c') == expected
 }
 
 test "a second t takes no turn, and any cards stay in hand" {
-  var app = opened(1)
+  var app = dealt(1)
   expect press(edit app, "att") == Shown { title: "night 1 · turn 1 · 24 cards", notice: used }
   shown = press(edit app, "bt")
   expect shown.title == "night 1 · turn 1 · 24 cards" and shown.notice == used
@@ -69,7 +49,7 @@ test "a second t takes no turn, and any cards stay in hand" {
 }
 
 test "t with empty hands takes no turn, and nor does the held pile's letter" {
-  var app = opened(1)
+  var app = dealt(1)
   expect press(edit app, "t")
     == Shown { title: "night 1 · turn 0 · 24 cards", notice: "Pick up some cards first." }
   expect press(edit app, "aa") == Shown { title: "night 1 · turn 0 · 24 cards" }
@@ -77,7 +57,7 @@ test "t with empty hands takes no turn, and nor does the held pile's letter" {
 }
 
 test "undo gives the pillow back, and the next night has its own" {
-  var app = opened(1)
+  var app = dealt(1)
   _ = press(edit app, "atu")
   expect app.game.layout == deal.for_night(1)
   expect press(edit app, "dt").title == "night 1 · turn 1 · 24 cards"
@@ -87,7 +67,7 @@ test "undo gives the pillow back, and the next night has its own" {
 }
 
 test "a face that's too warm can be turned under, where it cools" {
-  var app = opened(8)
+  var app = dealt(8)
   _ = press(edit app, "afabebfb")
   expect text_of(app.game.layout).words().get(2)?.ends_with("8*") == true
   expect press(edit app, "ct").title == "night 8 · turn 5 · 24 cards"
@@ -96,7 +76,7 @@ test "a face that's too warm can be turned under, where it cools" {
 }
 
 test "a whole run that the pillow completes drifts off" {
-  var app = opened(157)
+  var app = dealt(157)
   _ = press(edit app, "bdecdc")
   expect pile(app, 'c') == "2 3 8 8 7 6 5 4 3 2"
   expect press(edit app, "c").prompt
@@ -114,14 +94,14 @@ test "t does nothing once you're asleep, whether or not the pillow was turned" {
 }
 
 test "it says when the pillow is the only move, until cards are picked up" {
-  var app = opened(1)
+  var app = dealt(1)
   expect press(edit app, "bg").prompt == only_the_pillow
   expect press(edit app, "a").prompt.starts_with("Holding 1 card.")
   expect press(edit app, "t") == Shown { title: "night 1 · turn 2 · 24 cards", notice: turned }
 }
 
 test "undoing a pillow that left you stuck says that it's the only move again" {
-  var app = opened(1)
+  var app = dealt(1)
   expect press(edit app, "bgbt").prompt
     == "You're stuck, with no legal move left. Press u to undo, or n for a new deal."
   expect press(edit app, "u") == Shown {
@@ -132,7 +112,7 @@ test "undoing a pillow that left you stuck says that it's the only move again" {
 }
 
 test "a hint says to turn the pillow when only that can win, and counts down to sleep" {
-  var app = opened(1)
+  var app = dealt(1)
   expect press(edit app, "bg")
     == Shown { title: "night 1 · turn 1 · 24 cards", prompt: only_the_pillow }
   expect press(edit app, "h").notice
@@ -140,7 +120,7 @@ test "a hint says to turn the pillow when only that can win, and counts down to 
   for left in reverse 1..=31 {
     hint = press(edit app, "h").notice
     expect hint.starts_with("Found a win in {left} move")
-    _ = press(edit app, hint.last_bytes(2)[..1])
+    _ = press(edit app, hinted_key(hint))
   }
 
   expect press(edit app, "").prompt == "You're asleep, after 32 turns. Good night."
@@ -149,7 +129,7 @@ test "a hint says to turn the pillow when only that can win, and counts down to 
 
 test "after an undo, a hint saves the pillow if it can, though its last win needed it" {
   (night, count, first_move) = each((u32(698), 29, "b on g"), (9, 27, "c on g"))
-  var app = opened(night)
+  var app = dealt(night)
   earlier = press(edit app, "baa{down}ggah").notice
   expect app.notice is some(:hint(:win(moves))) and moves.any(move => move.turns_pillow())
   if night == 9 { expect earlier.starts_with("Found a win in 28 moves.") }
@@ -159,14 +139,14 @@ test "after an undo, a hint saves the pillow if it can, though its last win need
   for left in reverse 1..=count {
     hint = press(edit app, "h").notice
     expect hint.starts_with("Found a win in {left} move") and not hint.contains("pillow")
-    _ = press(edit app, hint.last_bytes(2)[..1])
+    _ = press(edit app, hinted_key(hint))
   }
 
   expect press(edit app, "").prompt == "You're asleep, after {count + 1} turns. Good night."
 }
 
 test "a win that needs the pillow goes on counting down after a slip is undone" {
-  var app = opened(9)
+  var app = dealt(9)
   _ = press(edit app, "baa{down}gga")
   for left in reverse 1..=28 {
     hint = press(edit app, "h").notice
@@ -174,17 +154,17 @@ test "a win that needs the pillow goes on counting down after a slip is undone" 
     hinted = app.held?.from
     for slip in app.game.layout.legal_moves() {
       if slip.from != hinted and not slip.turns_pillow() {
-        _ = press(edit app, "\x1b{board.letter(slip.from)}{board.letter(slip.to)}u")
+        _ = press(edit app, "{escape}{board.letter(slip.from)}{board.letter(slip.to)}u")
       }
     }
 
     expect press(edit app, "h").notice == hint
-    _ = press(edit app, hint.last_bytes(2)[..1])
+    _ = press(edit app, hinted_key(hint))
   }
 }
 
 test "a hint's answer doesn't outlast turning the pillow, or undoing that" {
-  var app = opened(1), never_asked = opened(1)
+  var app = dealt(1), never_asked = dealt(1)
   first = press(edit app, "bgh")
   second = press(edit app, "aeth")
   expect second == press(edit never_asked, "bgeth") and second.notice != first.notice
@@ -197,6 +177,6 @@ test "a hint says that there's no way to win only once it has tried the pillow" 
     (1732, "cgfah", "No win in sight, but there may be one. Undo, and ask again."),
   )
 
-  var app = opened(night)
+  var app = dealt(night)
   expect press(edit app, keys).notice == said and app.held is none
 }

@@ -1,8 +1,30 @@
-// What the screen ought to show, worked out a pile at a time and with none of the drawing code.
+// Helpers that read the screen, and a model of what its piles ought to show. Neither uses any of
+// the drawing code, so that one slip can't change both.
 import extra/tui { Frame }
 import ./app { Held }
 import ./cards { Card }
 import ./layout { Layout, Move }
+
+pub const smallest_window: (Int, Int) = (76, 20)
+
+// Where things are in that window. The piles start at `board_row`, and end above `notice_row`.
+pub const board_row = 2
+pub const notice_row = 16  // What came of the last key.
+pub const prompt_row = 17  // What the player can do now.
+pub const key_bar_row = 19
+
+// What the game's rows of text say. The title leaves out the game's name.
+pub data Shown {
+  title: Text,
+  notice: Text = "",
+  prompt: Text = "Press a pile's letter to pick up its run.",
+}
+
+pub fn shown_on(screen: Frame) -> Shown {
+  lines = screen.text().lines()
+  title = lines[0].trim_prefix("The Cool Side Patience").trim()
+  Shown { title, notice: lines[notice_row].trim_end(), prompt: lines[prompt_row].trim_end() }
+}
 
 pub const gauges: List<Text> = ["─", "▂", "▄", "▆", "█"]
 pub const warmth_words: List<Text> = ["cold", "cool", "mild", "warm", "too warm"]
@@ -77,7 +99,7 @@ fn outlines_on(shown: Layout, held: Held?, to: Int) -> List<Text> {
 pub fn picture_on(screen: Frame) -> List<List<Text>> {
   lines = screen.text().lines().map(line => line.pad_end(76).char_list())
   List.filled_by(7, at => {
-    var rows = lines[2..16].map(line => {
+    var rows = lines[board_row..notice_row].map(line => {
       "{line[at * 11..at * 11 + 10].map(char => "{char}").join("").trim()}"
     })
 
@@ -85,3 +107,6 @@ pub fn picture_on(screen: Frame) -> List<List<Text>> {
     rows
   })
 }
+
+// One pile's rows, with a bar between them.
+pub fn pile_on(screen: Frame, pile: Int) -> Text { picture_on(screen)[pile].join("|") }

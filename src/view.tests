@@ -1,46 +1,24 @@
 import random
 import ./cards { Card, Face }
-import ./deal { Night }
+import ./player {
+  dealt, down, escape, frame_after, hinted_key, pasted, press, screen_after, text_after, type_in,
+  up,
+}
 import ./samples { game_of, layout_of, without_pillow }
-import ./screens { picture_of, picture_on }
+import ./screens {
+  key_bar_row, notice_row, picture_of, picture_on, pile_on, prompt_row, smallest_window,
+}
 
-const up = "\x1b[A"
-const down = "\x1b[B"
 const gave_up = "No win in sight, but there may be one. Undo, and ask again."
 
-fn frame_of(edit session: ui.Session, edit app: App) -> Frame {
-  session.render((edit provider) => with ui.View = edit provider { show(edit app) })
-}
-
-fn frame_after(edit app: App, keys: Str, size: (Int, Int) = (board.width, height)) -> Frame {
-  var session = ui.Session.new(size)
-  session.send_keys(keys, uses_alt: false)
-  frame_of(edit session, edit app)
-}
-
-fn press(edit app: App, keys: Str, size: (Int, Int) = (board.width, height)) -> Text {
-  frame_after(edit app, keys, size).text()
-}
-
-// Returns the text on the screen after these keys are typed.
-fn screen_after(piles: Str, keys: Str) -> Text {
+// The rows of one pile, after these keys are typed in a new game with these piles.
+fn pile_after(piles: Str, keys: Str, pile: Int) -> Text {
   var app = App.new(1, layout_of(piles))
-  press(edit app, keys)
-}
-
-fn dealt(night: Night) -> App { App.new(night, deal.for_night(night)) }
-
-// The rows of one pile, from its letter down, with a bar between them.
-fn pile_on(shown: Str, pile: Int) -> Text {
-  rows = shown.lines()[2..2 + board.height].map(line => {
-    line.pad_end(board.width).char_list()[pile * 11..pile * 11 + 10].map(char => "{char}").join("")
-  })
-
-  rows.filter(row => not row.is_blank()).map(row => "{row.trim()}").join("|")
+  pile_on(frame_after(edit app, keys), pile)
 }
 
 test "a pile shows both faces of each card, and their warmth" {
-  expect pile_on(screen_after("27*", ""), 0) == "a|╭ 2 ─(7)─╮|╭ 7 █(2)─╮|│too warm│|╰────────╯"
+  expect pile_after("27*", "", 0) == "a|╭ 2 ─(7)─╮|╭ 7 █(2)─╮|│too warm│|╰────────╯"
 }
 
 test "every face is drawn with its own number and warmth, covered or exposed, on every pile" {
@@ -84,35 +62,36 @@ test "the rules give the same words and gauges as the cards" {
 
 test "just the held cards are highlighted" {
   var app = App.new(1, layout_of("1765 432"))
-  for (keys, held) in [("", ""), ("a", "7 6 5"), (down, "6 5"), ("ab", "4 3 2"), ("\x1b", "")] {
+  for (keys, held) in [("", ""), ("a", "7 6 5"), (down, "6 5"), ("ab", "4 3 2"), (escape, "")] {
     expect ui.highlighted_text(frame_after(edit app, keys)).words().list().join(" ") == held
   }
 }
 
 test "a held run is shown as it would land, only where it can" {
-  shown = screen_after("765 5 5* 4", "a")
+  var app = App.new(1, layout_of("765 5 5* 4"))
+  frame = frame_after(edit app, "a")
+  shown = frame.text()
   expect shown.contains("[a]")
     and shown.contains("Holding 3 cards.")
     and shown.contains("put back.")
-  expect pile_on(shown, 1).starts_with("▸b◂")
-  expect pile_on(shown, 1).ends_with("╯|┆ 4  (5) ┆|┆ 3  (6) ┆|┆ 2  (7) ┆")
-  expect pile_on(shown, 2).ends_with("╯") and pile_on(shown, 3).ends_with("╯")
+  expect pile_on(frame, 1).starts_with("▸b◂")
+  expect pile_on(frame, 1).ends_with("╯|┆ 4  (5) ┆|┆ 3  (6) ┆|┆ 2  (7) ┆")
+  expect pile_on(frame, 2).ends_with("╯") and pile_on(frame, 3).ends_with("╯")
 }
 
 test "two letters move a run, and its warm face ends up underneath" {
-  expect pile_on(screen_after("65* 5", "ab"), 1)
-    == "b|╭ 5 ─(4)─╮|╭ 4 ─(5)▆╮|╭ 3 ▂(6)─╮|│  cool  │|╰────────╯"
+  expect pile_after("65* 5", "ab", 1) == "b|╭ 5 ─(4)─╮|╭ 4 ─(5)▆╮|╭ 3 ▂(6)─╮|│  cool  │|╰────────╯"
 }
 
 test "the arrows choose how much of the run to hold" {
   expect screen_after("1765", "a{down}").contains("Holding 2 cards")
   expect screen_after("1765", "a{down}{down}{down}").contains("Holding 1 card.")
   expect screen_after("1765", "a{down}{up}{up}").contains("Holding 3 cards")
-  expect pile_on(screen_after("1765", "a{down}b"), 0).contains("╭ 7 ▂(2)─╮|│")
+  expect pile_after("1765", "a{down}b", 0).contains("╭ 7 ▂(2)─╮|│")
 }
 
 test "putting a run back takes no turn" {
-  expect screen_after("765", each("aa", "a\x1b")) == screen_after("765", "")
+  expect screen_after("765", each("aa", "a{escape}")) == screen_after("765", "")
 }
 
 test "a refusal says why" {
@@ -124,13 +103,13 @@ test "a refusal says why" {
 }
 
 test "undo puts the screen back" {
-  expect screen_after("65* 5", "abbcuu\x1b") == screen_after("65* 5", "")
+  expect screen_after("65* 5", "abbcuu{escape}") == screen_after("65* 5", "")
   expect screen_after("65* 5", "u").contains("nothing to undo")
 }
 
 test "each u takes back one turn" {
-  expect screen_after("65* 5", "abbccdu\x1b") == screen_after("65* 5", "abbc")
-  expect screen_after("65* 5", "abbccduu\x1b") == screen_after("65* 5", "ab")
+  expect screen_after("65* 5", "abbccdu{escape}") == screen_after("65* 5", "abbc")
+  expect screen_after("65* 5", "abbccduu{escape}") == screen_after("65* 5", "ab")
   expect screen_after("65* 5", "abbccdu").contains("turn 2")
 }
 
@@ -142,7 +121,7 @@ test "it says when you're stuck or asleep" {
 }
 
 test "the tallest pile without the pillow fits, at one card to a row" {
-  expect pile_on(screen_after("1118 8765432", "b"), 0).ends_with("┆ 1  (8) ┆")
+  expect pile_after("1118 8765432", "b", 0).ends_with("┆ 1  (8) ┆")
 }
 
 // The tallest is three dealt cards, six of a run whose seventh was turned, and a run from that one.
@@ -162,12 +141,12 @@ test "however tall the pillow lets a pile grow, all of its cards and outlines ar
       == held.map(card => "{card.up.number}").join("")
   }
 
-  expect pile_on(press(edit app, ""), 0).starts_with("▸a◂")
+  expect pile_on(frame_after(edit app, ""), 0).starts_with("▸a◂")
 }
 
 test "a pile that has outgrown the screen has its deepest cards two to a row" {
   var app = dealt(13)
-  shown = press(edit app, "egeaecfeaebfabafdaabfdb{down}dc{down}{down}td{down}c")
+  shown = frame_after(edit app, "egeaecfeaebfabafdaabfdb{down}dc{down}{down}td{down}c")
   expect app.game.layout.piles[2].size == 12
   expect pile_on(shown, 2).starts_with("c|╭4──╮╭1──╮|╭ 7 ─(2)─╮|")
   expect pile_on(shown, 2).ends_with("|╭ 2 ▂(7)─╮|│  cool  │|╰────────╯")
@@ -175,20 +154,20 @@ test "a pile that has outgrown the screen has its deepest cards two to a row" {
 
 test "a small window says what it needs" {
   var app = App.new(1, layout_of("5"))
-  expect press(edit app, "", each((75, 24), (80, 19))).contains("Needs 76x20.")
+  expect text_after(edit app, "", each((75, 24), (80, 19))).contains("Needs 76x20.")
 }
 
 test "a game isn't given up while the window is too small to show the question" {
   var app = App.new(1, layout_of("65 5"))
-  before = press(edit app, "ab")
-  _ = press(edit app, "nn", (60, 15))
-  expect press(edit app, "") == before
+  before = text_after(edit app, "ab")
+  _ = text_after(edit app, "nn", (60, 15))
+  expect text_after(edit app, "") == before
 }
 
 // `expected` is played in a window that always fits, and gets just the keys that the player could
 // see. Every printable key is tried, so this covers keys that are added later.
 test "however the window is resized, a key counts exactly when the game is on the screen" {
-  var keys: List<Text> = [up, down, "\x1b", "\r"]
+  var keys: List<Text> = [up, down, escape, "\r"]
   for byte in ' '..='~' {
     if byte != 'q' { keys.push("{Char(u8(byte))}") }
   }
@@ -198,7 +177,7 @@ test "however the window is resized, a key counts exactly when the game is on th
   var app = App.new(1, layout_of("8765 13 8765 27 36 45")), expected = copy app
   for _ in 0..300 {
     session.resize(sizes[rng.below(sizes.size)])
-    is_shown = frame_of(edit session, edit app).text().contains("The Cool Side Patience")
+    is_shown = type_in(edit session, edit app, "").text().contains("The Cool Side Patience")
 
     // A pile's letter comes up more often, so that there are cards in hand and turns to undo.
     key = if rng.below(2) == 0 {
@@ -207,9 +186,8 @@ test "however the window is resized, a key counts exactly when the game is on th
       keys[rng.below(keys.size)]
     }
 
-    session.send_keys(key, uses_alt: false)
-    _ = frame_of(edit session, edit app)
-    if is_shown { _ = press(edit expected, key) }
+    _ = type_in(edit session, edit app, key)
+    if is_shown { _ = text_after(edit expected, key) }
     expect app == expected
   }
 }
@@ -219,17 +197,18 @@ test "a larger window shows the whole screen, in its middle" {
   var app = App.new(1, layout_of("1118 8765432 3 4 5 6 7*"))
   var expected = Frame.new((columns, rows))
   expected.put_frame(left, top, frame_after(edit app, "b"))
-  expect press(edit app, "", (columns, rows)) == expected.text()
+  expect text_after(edit app, "", (columns, rows)) == expected.text()
 }
 
 test "the hints on the screen count down to sleep" {
   var app = App.new(1, layout_of("5563 3186 8248 2645 7874 6228"))
-  (_, some(said)) = press(edit app, "h").cut_text("Found a win in ") else panic("it found no win")
+  (_, some(said)) =
+    text_after(edit app, "h").cut_text("Found a win in ") else panic("it found no win")
   promised = said.cut(' ').0.to_int() else panic("it gave no number")
   for left in reverse 1..=promised {
-    hint = press(edit app, "h").lines()[16]
+    hint = press(edit app, "h").notice
     expect hint.starts_with("Found a win in {left} move")
-    expect press(edit app, hint.last_bytes(2)[..1]).contains("You're asleep") == (left == 1)
+    expect text_after(edit app, hinted_key(hint)).contains("You're asleep") == (left == 1)
   }
 }
 
@@ -242,14 +221,16 @@ test "a hint picks up its run, and takes no turn" {
 
 test "asking again gives the same answer, and picks up the same cards" {
   var app = dealt(1)
-  first = press(edit app, "h")
-  expect first.lines()[16] == "Found a win in 27 moves. Lay 1 card from e on b."
-  _ = press(edit app, "\x1b")
-  expect press(edit app, "h") == first and first.contains("[e]") and first.contains("Holding 1 ")
+  first = text_after(edit app, "h")
+  expect first.lines()[notice_row] == "Found a win in 27 moves. Lay 1 card from e on b."
+  _ = text_after(edit app, escape)
+  expect text_after(edit app, "h") == first
+    and first.contains("[e]")
+    and first.contains("Holding 1 ")
 }
 
 test "a hint goes away when the layout or the held cards change" {
-  expect not screen_after("8765 8765*", each("hc", "h{down}", "hu", "h\x1b"))
+  expect not screen_after("8765 8765*", each("hc", "h{down}", "hu", "h{escape}"))
     .contains("Found a win")
 }
 
@@ -260,50 +241,53 @@ test "a lost game isn't called stuck while a move remains" {
 
 test "a hint that gave up names no move, puts any cards back and takes no turn" {
   var app = dealt(2910)
-  before = press(edit app, "ce").lines()
-  shown = press(edit app, each("h", "ah")).lines()
-  expect shown[16] == gave_up and shown[17] == "Press a pile's letter to pick up its run."
-  expect app.held is none and shown[..16] == before[..16] and shown[0].contains("turn 1 ")
+  before = text_after(edit app, "ce").lines()
+  shown = text_after(edit app, each("h", "ah")).lines()
+  expect shown[notice_row] == gave_up
+    and shown[prompt_row] == "Press a pile's letter to pick up its run."
+  expect app.held is none
+    and shown[..notice_row] == before[..notice_row]
+    and shown[0].contains("turn 1 ")
 }
 
 test "a hint finds a win one undo back, and gives up again if the turn is played again" {
   var app = dealt(2910)
-  first = press(edit app, "ceh")
-  undone = press(edit app, "uh").lines()
+  first = text_after(edit app, "ceh")
+  undone = text_after(edit app, "uh").lines()
   expect undone[0].contains("turn 0 ")
-  expect undone[16] == "Found a win in 31 moves. Lay 1 card from a on c."
-  _ = press(edit app, "\x1b")
-  expect press(edit app, "ceh") == first and first.lines()[16] == gave_up
+  expect undone[notice_row] == "Found a win in 31 moves. Lay 1 card from a on c."
+  _ = text_after(edit app, escape)
+  expect text_after(edit app, "ceh") == first and first.lines()[notice_row] == gave_up
 }
 
 test "undoing when a hint gives up leads to sleep, and not around in a circle" {
   var app = dealt(608)
-  expect press(edit app, "a{down}ggedgh").lines()[16] == gave_up
-  expect press(edit app, "uh").lines()[16] == "Found a win in 27 moves. Lay 1 card from b on e."
+  expect press(edit app, "a{down}ggedgh").notice == gave_up
+  expect press(edit app, "uh").notice == "Found a win in 27 moves. Lay 1 card from b on e."
   for _ in 0..27 {
-    hint = press(edit app, "h").lines()[16]
-    _ = press(edit app, hint.last_bytes(2)[..1])
+    hint = press(edit app, "h").notice
+    _ = text_after(edit app, hinted_key(hint))
   }
 
-  expect press(edit app, "").lines()[17] == "You're asleep, after 29 turns. Good night."
+  expect press(edit app, "").prompt == "You're asleep, after 29 turns. Good night."
 }
 
 test "there's no hint once the game has ended" {
   var app = App.new(1, each(layout_of(""), without_pillow("3* 7* 1 1 1 1 1")))
-  before = press(edit app, "")
-  expect press(edit app, "h") == before
+  before = text_after(edit app, "")
+  expect text_after(edit app, "h") == before
 }
 
 // Like `screen_after`, while nothing is being saved.
 fn unsaved_screen_after(piles: Str, keys: Str) -> Text {
   var app = App.new(1, layout_of(piles))
   app.stop_saving(:in_use)
-  press(edit app, keys)
+  text_after(edit app, keys)
 }
 
 test "a new deal asks first if a game would be lost" {
   expect unsaved_screen_after("65 5", "abn").contains("Press n again")
-  expect unsaved_screen_after("65 5", "abn\x1bn").contains("night 1 · turn 1")
+  expect unsaved_screen_after("65 5", "abn{escape}n").contains("night 1 · turn 1")
   expect unsaved_screen_after("65 5", each("n", "abnn")).contains("night 2 · turn 0 · 24 cards")
   expect unsaved_screen_after("8765 8765", "abn").contains("night 2 · turn 0 · 24 cards")
 }
@@ -315,29 +299,30 @@ test "a new deal doesn't ask while the diary is being saved" {
 test "when nothing is being saved, it says why once, and the title goes on saying so" {
   var app = dealt(4_294_967_295)
   app.stop_saving(:out_of_reach)
-  shown = press(edit app, "").lines()
+  shown = text_after(edit app, "").lines()
   expect shown[0].words().list().join(" ")
     == "The Cool Side Patience night 4294967295 · turn 0 · 24 cards · not saved"
-  expect shown[16] == "The diary is out of reach, so nothing is being saved."
-  next = press(edit app, "n").lines()
-  expect next[0].ends_with("night 0 · turn 0 · 24 cards · not saved") and next[16].is_blank()
+  expect shown[notice_row] == "The diary is out of reach, so nothing is being saved."
+  next = text_after(edit app, "n").lines()
+  expect next[0].ends_with("night 0 · turn 0 · 24 cards · not saved")
+    and next[notice_row].is_blank()
 }
 
 test "the rules fit, and the key that closes them does nothing else" {
   shown = screen_after("65 5", "?")
   expect words.rules.lines().all(line => shown.contains(line))
   expect shown.contains("Once a night, t flips the cards in hand") and shown.contains("t  pillow")
-  expect screen_after("65 5", each("?a", "??", "?\x1b", "?n")) == screen_after("65 5", "")
+  expect screen_after("65 5", each("?a", "??", "?{escape}", "?n")) == screen_after("65 5", "")
 }
 
 test "whatever keys are pressed, no card is lost and the messages are true and fit" (
   choices: List<u8>,
 ) {
   set_time_limit(120s)  // Each hint is a search.
-  keys = ["a", "b", "c", "d", "e", "f", "g", "t", "u", "h", "?", up, down, "\x1b"]
+  keys = ["a", "b", "c", "d", "e", "f", "g", "t", "u", "h", "?", up, down, escape]
   var app = App.new(1, layout_of("8765 13 8765 27 36 45"))
   for choice in choices.first_items(40) {
-    shown = press(edit app, keys[choice % keys.size])
+    shown = text_after(edit app, keys[choice % keys.size])
     expect app.game.layout.card_count() is 0 | 8 | 16
     if app.is_reading_rules { continue }
     expect shown.contains(words.notice(app)) and shown.contains(words.prompt(app))
@@ -347,21 +332,22 @@ test "whatever keys are pressed, no card is lost and the messages are true and f
 }
 
 test "the key bar and the rules give l" {
-  expect screen_after("5", "").lines()[19]
+  expect screen_after("5", "").lines()[key_bar_row]
     == "a-g pile   u undo   h hint   n new deal   l diary   ? rules   q quit"
   expect screen_after("5", "?").contains("l  diary")
 }
 
 test "l puts cards back, and the game's keys do nothing on its page" {
   page = screen_after("65 5", "abl")
-  expect screen_after("65 5", "abblabcdefguhnl?") == page and page.lines()[19].ends_with("q quit")
-  expect screen_after("65 5", "abblabcdefguhnl?12\x1b") == screen_after("65 5", "ab")
+  expect screen_after("65 5", "abblabcdefguhnl?") == page
+    and page.lines()[key_bar_row].ends_with("q quit")
+  expect screen_after("65 5", "abblabcdefguhnl?12{escape}") == screen_after("65 5", "ab")
 }
 
 test "when nothing is being saved, l only says so" {
   shown = unsaved_screen_after("65 5", "al").lines()
-  expect shown[16] == "The diary is in use, so nothing is being saved."
-  expect shown[17].starts_with("Holding 2 cards")
+  expect shown[notice_row] == "The diary is in use, so nothing is being saved."
+  expect shown[prompt_row].starts_with("Holding 2 cards")
 }
 
 test "the mark is on one row, stops at the ends, and scrolls only as far as it has to" {
@@ -369,7 +355,7 @@ test "the mark is on one row, stops at the ends, and scrolls only as far as it h
   var kept = Diary.new()
   for night in 1..=count { kept.note(u32(100 - night), game_of("8765 8765", "ab")) }
   var app = App.opened(1, kept), marked = 0, top = 0
-  _ = press(edit app, "l")
+  _ = text_after(edit app, "l")
   for step in [-1] + List.filled(count + 1, 1) + List.filled(count + 1, -1) {
     frame = frame_after(edit app, if step > 0 { down } else { up })
     if 0 <= marked + step < count { marked += step }
@@ -379,18 +365,19 @@ test "the mark is on one row, stops at the ends, and scrolls only as far as it h
       "{mark} night {100 - count + top + at} · turn 1 · 0 cards · best 1"
     })
 
-    expect frame.text().lines()[4..17].filter(line => not line.is_blank()).join("|")
+    expect frame.text().lines()[4..prompt_row].filter(line => not line.is_blank()).join("|")
       == rows.join("|")
     expect rows[marked - top] == "▸ {ui.highlighted_text(frame).trim()}"
   }
 
-  opened = press(edit app, "{down.repeat(count)}\r")
+  opened = text_after(edit app, "{down.repeat(count)}\r")
   expect opened.lines()[0].ends_with("night 99 · turn 0 · 24 cards")
 }
 
 test "a typed number is shown, can be corrected, and comes before the mark" {
-  expect screen_after("65 5", "abl\x7f129{each("\x7f", "\x08")}").lines()[17] == "Open night: 12"
-  expect screen_after("65 5", "l1{"0".repeat(99)}7").lines()[17].ends_with("0007")
+  expect screen_after("65 5", "abl\x7f129{each("\x7f", "\x08")}").lines()[prompt_row]
+    == "Open night: 12"
+  expect screen_after("65 5", "l1{"0".repeat(99)}7").lines()[prompt_row].ends_with("0007")
   (typed, night) = each(("0", 0), ("4294967295", 4_294_967_295), ("{"0".repeat(30)}7", 7))
   expect screen_after("65 5", "abl{typed}\r")
     .lines()[0]
@@ -400,7 +387,7 @@ test "a typed number is shown, can be corrected, and comes before the mark" {
 test "a number that's too large is refused and cleared, until the next key" {
   typed = each("4294967296", "18446744073709551617", "9".repeat(100))
   var expected = screen_after("65 5", "abl").lines().map(line => "{line}")
-  expected[16] = "There's no such night."
+  expected[notice_row] = "There's no such night."
   expect screen_after("65 5", "abl{typed}\r").lines().join("|") == expected.join("|")
   expect screen_after("65 5", "abl{typed}\r1") == screen_after("65 5", "abl1")
 }
@@ -440,13 +427,12 @@ test "a paste of digits is the same as typing them on the page, and any other do
 
   // In the game, with cards in hand, and on the page with nothing typed, a number and a refusal.
   for keys in ["", "a", "abl", "abl12", "abl4294967296\r"] {
-    var app = App.new(1, layout_of("65 5")), session = ui.Session.new((76, 20))
-    _ = press(edit app, keys)
+    var app = App.new(1, layout_of("65 5")), session = ui.Session.new(smallest_window)
+    _ = text_after(edit app, keys)
     var expected = copy app
-    if is_number and keys.contains("l") { _ = press(edit expected, pasted_words[0]) }
+    if is_number and keys.contains("l") { _ = text_after(edit expected, pasted_words[0]) }
 
-    session.send_keys("\x1b[200~{text}\x1b[201~", uses_alt: false)
-    expect frame_of(edit session, edit app).text() == press(edit expected, "")
+    expect type_in(edit session, edit app, pasted(text)).text() == text_after(edit expected, "")
     expect app == expected and not session.has_quit()
   }
 }

@@ -1,0 +1,49 @@
+// Helpers that play the game by its keys, with no terminal.
+import extra/term_ui as ui
+import extra/tui { Frame }
+import ./app { App }
+import ./deal { Night }
+import ./diary { Diary }
+import ./samples { layout_of }
+import ./screens { Shown, shown_on, smallest_window }
+import ./view
+
+// What a terminal sends for these keys.
+pub const up = "\x1b[A"
+pub const down = "\x1b[B"
+pub const escape = "\x1b"
+
+// What a terminal that marks pastes sends for this one.
+pub fn pasted(text: Str) -> Text { "\x1b[200~{text}\x1b[201~" }
+
+// A hint picks its cards up, so one more key plays its move. Its words end with that key and a full
+// stop, as in "Lay 1 card from e on b." and "Turn the pillow on 1 card of pile a, with t."
+pub fn hinted_key(hint: Str) -> Text { hint.last_bytes(2)[..1] }
+
+// A night at its deal, with a new diary.
+pub fn dealt(night: Night) -> App { App.opened(night, Diary.new()) }
+
+// Types the keys in a session that a test keeps, and returns the screen.
+pub fn type_in(edit session: ui.Session, edit app: App, keys: Str) -> Frame {
+  session.send_keys(keys, uses_alt: false)
+  session.render((edit provider) => with ui.View = edit provider { view.show(edit app) })
+}
+
+pub fn frame_after(edit app: App, keys: Str, size: (Int, Int) = smallest_window) -> Frame {
+  var session = ui.Session.new(size)
+  type_in(edit session, edit app, keys)
+}
+
+// Types the keys, and returns all of the screen's text.
+pub fn text_after(edit app: App, keys: Str, size: (Int, Int) = smallest_window) -> Text {
+  frame_after(edit app, keys, size).text()
+}
+
+// The same, in a new game with these piles.
+pub fn screen_after(piles: Str, keys: Str) -> Text {
+  var app = App.new(1, layout_of(piles))
+  text_after(edit app, keys)
+}
+
+// Types the keys, and returns what the title and the two messages then say.
+pub fn press(edit app: App, keys: Str) -> Shown { shown_on(frame_after(edit app, keys)) }
