@@ -4,7 +4,7 @@ import system { FakeDisk, FakeEnv, FakeLog, FakeStdin, FakeStdout }
 import unix { FakeTerminal }
 import extra/tui
 import ./samples { layout_of }
-import ./screens { picture_of, picture_on }
+import ./screens { last_frame, picture_of, picture_on, smallest_window }
 
 with Env = FakeEnv { vars: Map.of_pairs([("HOME", "/tmp")]) },
   Fs, Disk, FileInfo, FileControl = FakeDisk.new(),
@@ -77,15 +77,12 @@ test "--night chooses the deal" {
 }
 
 // Types the keys and quits, and returns what was last on a terminal of the smallest size.
-fn last_screen(keys: Str) -> tui.Frame {
-  (Terminal.columns, Terminal.rows) = (76, 20)
+fn screen_at_exit(keys: Str) -> tui.Frame {
+  (Terminal.columns, Terminal.rows) = smallest_window
   Stdin.after(1s, keys)
   Stdin.after(2s, "q")
   expect main() == 0
-  (drawn, _) = Stdout.out.cut_bytes("\x1b[?1049l")  // This gives the shell its screen back.
-  var pane = tui.Pane.new(76, 20, 0)
-  _ = pane.push(drawn)
-  pane.frame(0)
+  last_frame(Stdout.out)
 }
 
 test "--night and n show the cards of the night in the title" {
@@ -98,7 +95,7 @@ test "--night and n show the cards of the night in the title" {
   )
 
   Env.arguments = ["--night", asked]
-  shown = last_screen(keys)
+  shown = screen_at_exit(keys)
   expect shown.text().contains("night {night} · turn 0 · 24 cards")
   expect picture_on(shown) == picture_of(layout_of(piles), none)
 }
@@ -107,7 +104,7 @@ test "a random night can be any from 1 to 99,999, and has that night's cards" {
   run_as_written()
   drawn = each(0, 41, 99_998)
   Random.below.answer_next(drawn)
-  shown = last_screen("")
+  shown = screen_at_exit("")
   expect shown.text().contains("night {drawn + 1} · turn 0")
   expect picture_on(shown) == picture_of(deal.for_night(u32(drawn + 1)), none)
   expect Random.below(99_999) called

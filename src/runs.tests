@@ -7,11 +7,12 @@ import server/scenarios {
 }
 import ./deal
 import ./main as program
-import ./screens { picture_of, picture_on }
+import ./player { down, escape, hinted_key, pasted }
+import ./screens {
+  Shown, last_frame, notice_row, picture_of, picture_on, shown_on, smallest_window,
+}
 
 const home_diary = "/tmp/.coolside"
-const down = "\x1b[B"
-const escape = "\x1b"
 const damaged = "The diary is damaged, so nothing is being saved."
 const in_use = "The diary is in use, so nothing is being saved."
 const out_of_reach = "The diary is out of reach, so nothing is being saved."
@@ -23,7 +24,7 @@ fn on_a_machine(scene: fn()) {
 // Starts it on a terminal of the smallest size.
 fn launch(arguments: Str) -> HostProcess {
   run = start_command(arguments, has_terminal: true)
-  run.resize(76, 20)
+  run.resize(smallest_window.0, smallest_window.1)
   run
 }
 
@@ -33,24 +34,9 @@ fn start(arguments: Str) -> HostProcess {
   run
 }
 
-fn frame_of(run: HostProcess) -> Frame {
-  var pane = tui.Pane.new(76, 20, 0)
-  _ = pane.push(run.terminal_output().bytes.cut_bytes("\x1b[?1049l").0)
-  pane.frame(0)
-}
+fn frame_of(run: HostProcess) -> Frame { last_frame(run.terminal_output()) }
 
-// What the game's rows of text say.
-data Shown {
-  title: Text,
-  notice: Text = "",
-  prompt: Text = "Press a pile's letter to pick up its run.",
-}
-
-fn shown(run: HostProcess) -> Shown {
-  lines = frame_of(run).text().lines()
-  title = lines[0].trim_prefix("The Cool Side Patience").trim()
-  Shown { title, notice: lines[16].trim(), prompt: lines[17].trim() }
-}
+fn shown(run: HostProcess) -> Shown { shown_on(frame_of(run)) }
 
 fn press(run: HostProcess, keys: Str) -> Shown {
   run.type_text(keys)
@@ -61,7 +47,7 @@ fn press(run: HostProcess, keys: Str) -> Shown {
 // Presses the keys, and returns the heading and the rows of the diary's page.
 fn page_after(run: HostProcess, keys: Str) -> List<Text> {
   _ = press(run, keys)
-  lines = frame_of(run).text().lines()[1..16]
+  lines = frame_of(run).text().lines()[1..notice_row]
   lines.filter(line => not line.is_blank()).map(line => "{line.trim()}")
 }
 
@@ -72,13 +58,14 @@ fn quit(run: HostProcess) {
 
 // What it wrote once it had given the screen back.
 fn last_words(run: HostProcess) -> Text {
-  (_, some(after)) = run.terminal_output().cut_text("\x1b[?1049l") else panic("it's still running")
+  (_, some(after)) =
+    run.terminal_output().cut_text(screens.leaves_screen) else panic("it's still running")
   after.cut_text("coolside: ").1?.trim() else ""
 }
 
 fn follow_hints(run: HostProcess) -> Shown {
   loop {
-    now = press(run, press(run, "h").notice.last_bytes(2)[..1])
+    now = press(run, hinted_key(press(run, "h").notice))
     if not now.prompt.starts_with("Press a pile's letter") { return now }
   }
 }
@@ -194,20 +181,17 @@ test "a night that's typed is remembered as the last, but isn't kept until it's 
   })
 }
 
-// Sends the text as a terminal that marks pastes does.
-fn paste(run: HostProcess, text: Str) -> Shown { press(run, "\x1b[200~{text}\x1b[201~") }
-
 test "a night's number can be pasted on the diary's page, and a paste plays nothing"
     with scenarios {
   on_a_machine(() => {
     run = start("--night 1")
     _ = press(run, "agl")
-    page = paste(run, "15{each("\r", "\n", "\r\n")}")
+    page = press(run, pasted("15{each("\r", "\n", "\r\n")}"))
     expect page == Shown { title: "", prompt: "Open night: 15" }
-    expect paste(run, "q2") == page
-    expect paste(run, " 7").prompt == "Open night: 157"
+    expect press(run, pasted("q2")) == page
+    expect press(run, pasted(" 7")).prompt == "Open night: 157"
     expect press(run, "\r") == Shown { title: "night 157 · turn 0 · 24 cards" }
-    expect paste(run, "ag") == Shown { title: "night 157 · turn 0 · 24 cards" }
+    expect press(run, pasted("ag")) == Shown { title: "night 157 · turn 0 · 24 cards" }
     expect is_at_deal(run, 157)
   })
 }
@@ -478,11 +462,11 @@ fn check_saves_under_faults(replay: Str = "") {
 
 // The title of the last frame that didn't say "not saved".
 fn last_saved_title(run: HostProcess) -> Text? {
-  var pane = tui.Pane.new(76, 20, 0), last: Text? = none
+  var pane = screens.blank_terminal(), last: Text? = none
   for byte in run.terminal_output().bytes {
     _ = pane.push([byte])
     if byte != 'l' or pane.is_updating() { continue }  // The code that ends a frame ends in l.
-    title = pane.frame(0).text().lines()[0].trim_prefix("The Cool Side Patience").trim()
+    title = shown_on(pane.frame(0)).title
     if title.ends_with(" cards") { last = title }
   }
 

@@ -13,6 +13,19 @@ pub const notice_row = 16  // What came of the last key.
 pub const prompt_row = 17  // What the player can do now.
 pub const key_bar_row = 19
 
+// A terminal of that size, with nothing on it.
+pub fn blank_terminal() -> tui.Pane { tui.Pane.new(smallest_window.0, smallest_window.1, 0) }
+
+// The program prints this as it ends, to give the shell its screen back.
+pub const leaves_screen = "\x1b[?1049l"
+
+// The last screen that the program drew, from all that it wrote to the terminal.
+pub fn last_frame(output: [u8]) -> Frame {
+  var pane = blank_terminal()
+  _ = pane.push(output.cut_bytes(leaves_screen).0)
+  pane.frame(0)
+}
+
 // What the game's rows of text say. The title leaves out the game's name.
 pub data Shown {
   title: Text,
