@@ -1,39 +1,14 @@
 // Plays the built program, PROGRAM, with a diary on the real disk: with 1,000 nights in it, while
 // other copies try to take it, as it's killed in the middle of saving, and as its window closes.
-import exec
 import io
-import net
 import tasks
-import extra/tui
-import ./driver
+import ./driver { Run }
 import /src/cards { Card }
 import /src/deal
 import /src/diary { Diary }
 import /src/diary_file
 import /src/game { Game }
 import /src/layout { Layout, Move }
-
-type Run { child: exec.Child, terminal: net.ConnId, screen: tui.Pane }
-
-// Starts it on the diary's own night, and waits for the text.
-fn Run.new(text: Str) -> Run {
-  program = Env.get("PROGRAM") else panic("PROGRAM isn't set")
-  child = driver.start("{program} --diary diary")
-  terminal = Exec.stream(child, :input) else panic("it has no terminal")
-  var run = Run { child, terminal, screen: tui.Pane.new(80, 24, 0) }
-  run.press("", text)
-  run
-}
-
-fn Run.press(edit self, keys: Str, text: Str) {
-  @terminal.add(keys.bytes)
-  driver.wait_for(@terminal, edit @screen, text)
-}
-
-fn Run.kill(take self) {
-  _ = Exec.signal(@child, :kill, false)
-  _ = exec.wait_for_end(@child)
-}
 
 // Night 1 is last, at turn 1. The others each have a made-up game of 100 turns, and aren't opened.
 fn write_diary(night_count: u32) {
@@ -66,8 +41,8 @@ fn time_to_play(night_count: u32) -> Duration {
 
 fn check_kill_while_saving(delay: Duration) {
   var run = Run("Welcome back.")
-  if run.screen.frame(0).text().contains("turn 2") { run.press("u", "turn 1") }
-  run.terminal.add("aeu".repeat(300).bytes)
+  if run.text().contains("turn 2") { run.press("u", "turn 1") }
+  run.send("aeu".repeat(300))
   Run("The diary is in use").kill()
   _ = tasks.sleep(delay)
   run.kill()
@@ -77,11 +52,10 @@ fn check_closed_window() {
   var run = Run("Welcome back.")
   run.press("uu", "turn 0")
   run.press("agae", "turn 2")
-  Net.close(run.terminal)
-  _ = tasks.limit_waits(10s, () => exec.wait_for_end(run.child))
+  run.close_window()
 
   var next = Run("Welcome back.")
-  next.press("", "night 1 · turn 2 · 24 cards")
+  next.wait_for("night 1 · turn 2 · 24 cards")
   next.press("l", "1000 nights, 0 slept")
 }
 
