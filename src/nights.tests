@@ -3,8 +3,6 @@
 import bytes
 import random
 import ./app { App }
-import ./board { letter }
-import ./cards
 import ./deal
 import ./diary { Diary }
 import ./layout { Layout }
@@ -77,9 +75,7 @@ fn fall_asleep(edit app: App, edit model: Model) {
 
 fn play_at_random(edit app: App, edit model: Model, edit rng: random.Rng) {
   move = rng.choice(app.game.layout.legal_moves()) else return
-  spare = cards.run_length(app.game.layout.piles[move.from]) - move.count
-  last_key = if move.to == move.from { 't' } else { letter(move.to) }
-  _ = press(edit app, "{letter(move.from)}{down.repeat(spare)}{last_key}")
+  _ = press(edit app, player.keys_for(app, move))
   model.play(move)
 }
 

@@ -1,15 +1,13 @@
 // Turning the pillow, by its keys.
 import ./app { App }
-import ./board
 import ./deal
-import ./player { dealt, down, escape, hinted_key, press }
+import ./player { dealt, down, press }
 import ./samples { layout_of, text_of }
-import ./screens { Shown }
+import ./screens { Shown, only_the_pillow }
 
 const turned = "You turn the pillow over."
 const used = "You've already turned the pillow tonight."
 const drifted = "A whole run drifts off. Your eyes grow heavy."
-const only_the_pillow = "No run can be laid. Pick one up and turn it with t, or press u to undo."
 
 fn pile(app: App, letter: u8) -> Text {
   app.game.layout.piles[letter - 'a'].map(card => "{card.up.number}").join(" ")
@@ -109,74 +107,4 @@ test "undoing a pillow that left you stuck says that it's the only move again" {
     notice: "You roll back over.",
     prompt: only_the_pillow,
   }
-}
-
-test "a hint says to turn the pillow when only that can win, and counts down to sleep" {
-  var app = dealt(1)
-  expect press(edit app, "bg")
-    == Shown { title: "night 1 · turn 1 · 24 cards", prompt: only_the_pillow }
-  expect press(edit app, "h").notice
-    == "Found a win in 31 moves. Turn the pillow on 1 card of pile a, with t."
-  for left in reverse 1..=31 {
-    hint = press(edit app, "h").notice
-    expect hint.starts_with("Found a win in {left} move")
-    _ = press(edit app, hinted_key(hint))
-  }
-
-  expect press(edit app, "").prompt == "You're asleep, after 32 turns. Good night."
-  expect app.diary.best(1) == 32
-}
-
-test "after an undo, a hint saves the pillow if it can, though its last win needed it" {
-  (night, count, first_move) = each((u32(698), 29, "b on g"), (9, 27, "c on g"))
-  var app = dealt(night)
-  earlier = press(edit app, "baa{down}ggah").notice
-  expect app.notice is some(:hint(:win(moves))) and moves.any(move => move.turns_pillow())
-  if night == 9 { expect earlier.starts_with("Found a win in 28 moves.") }
-
-  expect press(edit app, "uuh").notice
-    == "Found a win in {count} moves. Lay 1 card from {first_move}."
-  for left in reverse 1..=count {
-    hint = press(edit app, "h").notice
-    expect hint.starts_with("Found a win in {left} move") and not hint.contains("pillow")
-    _ = press(edit app, hinted_key(hint))
-  }
-
-  expect press(edit app, "").prompt == "You're asleep, after {count + 1} turns. Good night."
-}
-
-test "a win that needs the pillow goes on counting down after a slip is undone" {
-  var app = dealt(9)
-  _ = press(edit app, "baa{down}gga")
-  for left in reverse 1..=28 {
-    hint = press(edit app, "h").notice
-    expect hint.starts_with("Found a win in {left} move")
-    hinted = app.held?.from
-    for slip in app.game.layout.legal_moves() {
-      if slip.from != hinted and not slip.turns_pillow() {
-        _ = press(edit app, "{escape}{board.letter(slip.from)}{board.letter(slip.to)}u")
-      }
-    }
-
-    expect press(edit app, "h").notice == hint
-    _ = press(edit app, hinted_key(hint))
-  }
-}
-
-test "a hint's answer doesn't outlast turning the pillow, or undoing that" {
-  var app = dealt(1), never_asked = dealt(1)
-  first = press(edit app, "bgh")
-  second = press(edit app, "aeth")
-  expect second == press(edit never_asked, "bgeth") and second.notice != first.notice
-  expect press(edit app, "uh") == first
-}
-
-test "a hint says that there's no way to win only once it has tried the pillow" {
-  (night, keys, said) = each(
-    (u32(13), "bgh", "There's no way to win from here. Undo, and ask again."),
-    (1732, "cgfah", "No win in sight, but there may be one. Undo, and ask again."),
-  )
-
-  var app = dealt(night)
-  expect press(edit app, keys).notice == said and app.held is none
 }

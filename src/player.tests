@@ -2,8 +2,11 @@
 import extra/term_ui as ui
 import extra/tui { Frame }
 import ./app { App }
+import ./board { letter }
+import ./cards
 import ./deal { Night }
 import ./diary { Diary }
+import ./layout { Move }
 import ./samples { layout_of }
 import ./screens { Shown, shown_on, smallest_window }
 import ./view
@@ -19,6 +22,13 @@ pub fn pasted(text: Str) -> Text { "\x1b[200~{text}\x1b[201~" }
 // A hint picks its cards up, so one more key plays its move. Its words end with that key and a full
 // stop, as in "Lay 1 card from e on b." and "Turn the pillow on 1 card of pile a, with t."
 pub fn hinted_key(hint: Str) -> Text { hint.last_bytes(2)[..1] }
+
+// The keys that play this move, with empty hands.
+pub fn keys_for(app: App, move: Move) -> Text {
+  spare = cards.run_length(app.game.layout.piles[move.from]) - move.count
+  last_key = if move.to == move.from { 't' } else { letter(move.to) }
+  "{letter(move.from)}{down.repeat(spare)}{last_key}"
+}
 
 // A night at its deal, with a new diary.
 pub fn dealt(night: Night) -> App { App.opened(night, Diary.new()) }

@@ -142,7 +142,7 @@ test "a night that reopens with the pillow as its only move says so" with scenar
     expect shown(start("")) == Shown {
       title: "night 1 · turn 1 · 24 cards",
       notice: "Welcome back.",
-      prompt: "No run can be laid. Pick one up and turn it with t, or press u to undo.",
+      prompt: screens.only_the_pillow,
     }
   })
 }

@@ -33,6 +33,9 @@ pub data Shown {
   prompt: Text = "Press a pile's letter to pick up its run.",
 }
 
+pub const only_the_pillow =
+  "No run can be laid. Pick one up and turn it with t, or press u to undo."
+
 pub fn shown_on(screen: Frame) -> Shown {
   lines = screen.text().lines()
   title = lines[0].trim_prefix("The Cool Side Patience").trim()

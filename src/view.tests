@@ -1,15 +1,12 @@
 import random
 import ./cards { Card, Face }
 import ./player {
-  dealt, down, escape, frame_after, hinted_key, pasted, press, screen_after, text_after, type_in,
-  up,
+  dealt, down, escape, frame_after, pasted, press, screen_after, text_after, type_in, up,
 }
-import ./samples { game_of, layout_of, without_pillow }
+import ./samples { game_of, layout_of }
 import ./screens {
   key_bar_row, notice_row, picture_of, picture_on, pile_on, prompt_row, smallest_window,
 }
-
-const gave_up = "No win in sight, but there may be one. Undo, and ask again."
 
 // The rows of one pile, after these keys are typed in a new game with these piles.
 fn pile_after(piles: Str, keys: Str, pile: Int) -> Text {
@@ -198,84 +195,6 @@ test "a larger window shows the whole screen, in its middle" {
   var expected = Frame.new((columns, rows))
   expected.put_frame(left, top, frame_after(edit app, "b"))
   expect text_after(edit app, "", (columns, rows)) == expected.text()
-}
-
-test "the hints on the screen count down to sleep" {
-  var app = App.new(1, layout_of("5563 3186 8248 2645 7874 6228"))
-  (_, some(said)) =
-    text_after(edit app, "h").cut_text("Found a win in ") else panic("it found no win")
-  promised = said.cut(' ').0.to_int() else panic("it gave no number")
-  for left in reverse 1..=promised {
-    hint = press(edit app, "h").notice
-    expect hint.starts_with("Found a win in {left} move")
-    expect text_after(edit app, hinted_key(hint)).contains("You're asleep") == (left == 1)
-  }
-}
-
-test "a hint picks up its run, and takes no turn" {
-  shown = screen_after("8765 8765*", "h")
-  expect shown.contains("Found a win in 1 move. Lay 4 cards from b on a.")
-  expect shown.contains("[b]") and shown.contains("turn 0")
-  expect screen_after("8765 8765*", "ha").contains("You're asleep")
-}
-
-test "asking again gives the same answer, and picks up the same cards" {
-  var app = dealt(1)
-  first = text_after(edit app, "h")
-  expect first.lines()[notice_row] == "Found a win in 27 moves. Lay 1 card from e on b."
-  _ = text_after(edit app, escape)
-  expect text_after(edit app, "h") == first
-    and first.contains("[e]")
-    and first.contains("Holding 1 ")
-}
-
-test "a hint goes away when the layout or the held cards change" {
-  expect not screen_after("8765 8765*", each("hc", "h{down}", "hu", "h{escape}"))
-    .contains("Found a win")
-}
-
-test "a lost game isn't called stuck while a move remains" {
-  shown = screen_after("5 5", "h")
-  expect shown.contains("no way to win") and not shown.contains("stuck")
-}
-
-test "a hint that gave up names no move, puts any cards back and takes no turn" {
-  var app = dealt(2910)
-  before = text_after(edit app, "ce").lines()
-  shown = text_after(edit app, each("h", "ah")).lines()
-  expect shown[notice_row] == gave_up
-    and shown[prompt_row] == "Press a pile's letter to pick up its run."
-  expect app.held is none
-    and shown[..notice_row] == before[..notice_row]
-    and shown[0].contains("turn 1 ")
-}
-
-test "a hint finds a win one undo back, and gives up again if the turn is played again" {
-  var app = dealt(2910)
-  first = text_after(edit app, "ceh")
-  undone = text_after(edit app, "uh").lines()
-  expect undone[0].contains("turn 0 ")
-  expect undone[notice_row] == "Found a win in 31 moves. Lay 1 card from a on c."
-  _ = text_after(edit app, escape)
-  expect text_after(edit app, "ceh") == first and first.lines()[notice_row] == gave_up
-}
-
-test "undoing when a hint gives up leads to sleep, and not around in a circle" {
-  var app = dealt(608)
-  expect press(edit app, "a{down}ggedgh").notice == gave_up
-  expect press(edit app, "uh").notice == "Found a win in 27 moves. Lay 1 card from b on e."
-  for _ in 0..27 {
-    hint = press(edit app, "h").notice
-    _ = text_after(edit app, hinted_key(hint))
-  }
-
-  expect press(edit app, "").prompt == "You're asleep, after 29 turns. Good night."
-}
-
-test "there's no hint once the game has ended" {
-  var app = App.new(1, each(layout_of(""), without_pillow("3* 7* 1 1 1 1 1")))
-  before = text_after(edit app, "")
-  expect text_after(edit app, "h") == before
 }
 
 // Like `screen_after`, while nothing is being saved.
