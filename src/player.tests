@@ -8,7 +8,7 @@ import ./deal { Night }
 import ./diary { Diary }
 import ./layout { Move }
 import ./samples { layout_of }
-import ./screens { Shown, shown_on, smallest_window }
+import ./screens { Shown, pile_on, shown_on, smallest_window }
 import ./view
 
 // What a terminal sends for these keys.
@@ -57,3 +57,9 @@ pub fn screen_after(piles: Str, keys: Str) -> Text {
 
 // Types the keys, and returns what the title and the two messages then say.
 pub fn press(edit app: App, keys: Str) -> Shown { shown_on(frame_after(edit app, keys)) }
+
+// The rows of one pile, after these keys are typed in a new game with these piles.
+pub fn pile_after(piles: Str, keys: Str, pile: Int) -> Text {
+  var app = App.new(1, layout_of(piles))
+  pile_on(frame_after(edit app, keys), pile)
+}
