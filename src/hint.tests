@@ -3,7 +3,7 @@ import random
 import ./app { App }
 import ./board
 import ./player { dealt, down, escape, hinted_key, press, screen_after, text_after }
-import ./samples { layout_of, without_pillow }
+import ./samples { layout_of, with_pillow_turned }
 import ./screens { Shown, notice_row, only_the_pillow, prompt_row }
 import ./words
 
@@ -19,7 +19,7 @@ test "it finds a way around a face that's too warm" {
 }
 
 test "there's no win when you're stuck, or when the cards can't make a run" {
-  expect look_ahead(without_pillow("3* 7* 1 1 1 1 1")) == :no_win
+  expect look_ahead(with_pillow_turned("3* 7* 1 1 1 1 1")) == :no_win
   expect look_ahead(layout_of("5 5")) == :no_win
 }
 
@@ -28,7 +28,7 @@ test "it turns the pillow only if there's no win without it" {
     and moves.all(move => move.from != move.to)
 
   piles = "5563 318 8248 2645 7874 6228 3"
-  expect look_ahead(without_pillow(piles)) == :no_win
+  expect look_ahead(with_pillow_turned(piles)) == :no_win
   expect look_ahead(layout_of(piles)) is :win(rescue)
     and rescue.count(move => move.from == move.to) == 1
 }
@@ -52,7 +52,7 @@ test "layouts that differ only in warmth, in the pillow or in where a pile ends 
   warm_underneath.piles[0][0].down.warmth = 1
   expect fingerprint(layout_of("5")) != fingerprint(warm_underneath)
   expect fingerprint(layout_of("5")) != fingerprint(layout_of("5*"))
-  expect fingerprint(layout_of("5")) != fingerprint(without_pillow("5"))
+  expect fingerprint(layout_of("5")) != fingerprint(with_pillow_turned("5"))
   expect fingerprint(layout_of("12 3")) != fingerprint(layout_of("1 23"))
   expect fingerprint(layout_of("12 3")) == fingerprint(layout_of("3 - 12"))
 }
@@ -77,7 +77,7 @@ test "it says that there's no win only if a plain search agrees" {
 
   // Few layouts are lost while there's a pillow to turn, unless every exposed face is too warm.
   (empty, coolest, fewest_lost) =
-    each((without_pillow(""), 2, 5), (layout_of(""), 2, 1), (layout_of(""), 4, 5))
+    each((with_pillow_turned(""), 2, 5), (layout_of(""), 2, 1), (layout_of(""), 4, 5))
   for _ in 0..60 {
     var numbers = List.filled_by(16, at => at % 8 + 1), start = copy empty
     rng.shuffle(edit numbers)
@@ -123,7 +123,7 @@ test "a lost game isn't called stuck while a move remains" {
 }
 
 test "there's no hint once the game has ended" {
-  var app = App.new(1, each(layout_of(""), without_pillow("3* 7* 1 1 1 1 1")))
+  var app = App.new(1, each(layout_of(""), with_pillow_turned("3* 7* 1 1 1 1 1")))
   before = text_after(edit app, "")
   expect text_after(edit app, "h") == before
 }

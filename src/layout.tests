@@ -1,4 +1,4 @@
-import ./samples { layout_of, text_of, without_pillow }
+import ./samples { layout_of, text_of, with_pillow_turned }
 
 fn after(text: Str, from: PileIndex, count: Size, to: PileIndex) -> Text {
   start = layout_of(text)
@@ -15,7 +15,7 @@ test "a run lands flipped, on a card that's one higher than its new bottom" {
 test "an empty pile takes any run" { expect after("321", 0, 3, 6) == "- - - - - - 876" }
 
 test "a move is refused with its reason" {
-  expect without_pillow("65").refusal(Move { from: 0, count: 1, to: 0 }) == :pillow_used
+  expect with_pillow_turned("65").refusal(Move { from: 0, count: 1, to: 0 }) == :pillow_used
   expect after("75 5", 0, 2, each(0, 1)) == "not_a_run"
   expect after("5 5", 0, each(0, 2), each(0, 1)) == "not_a_run"
   expect after("- 5", 0, 1, each(0, 1)) == "not_a_run"
@@ -44,9 +44,9 @@ test "clearing the layout is sleep, and not being stuck" {
 }
 
 test "warmth alone can leave you stuck" {
-  expect without_pillow("3* 7* 1 1 1 1 1").status() == :stuck
-  expect without_pillow("3* 7 1 1 1 1 1").status() == :awake
-  expect without_pillow("3* 7* 1 1 1 1 -").status() == :awake
+  expect with_pillow_turned("3* 7* 1 1 1 1 1").status() == :stuck
+  expect with_pillow_turned("3* 7 1 1 1 1 1").status() == :awake
+  expect with_pillow_turned("3* 7* 1 1 1 1 -").status() == :awake
 }
 
 test "you aren't stuck while you can turn the pillow" {
@@ -56,7 +56,7 @@ test "you aren't stuck while you can turn the pillow" {
 }
 
 test "every length of a run is a move of its own" {
-  expect without_pillow("87 3* 1 1 1 1 1").legal_moves() == [Move { from: 1, count: 1, to: 0 }]
-  expect without_pillow("87* 3 1 1 1 1 1").legal_moves()
+  expect with_pillow_turned("87 3* 1 1 1 1 1").legal_moves() == [Move { from: 1, count: 1, to: 0 }]
+  expect with_pillow_turned("87* 3 1 1 1 1 1").legal_moves()
     == [Move { from: 0, count: 1, to: 1 }, Move { from: 0, count: 2, to: 1 }]
 }

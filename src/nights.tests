@@ -1,5 +1,5 @@
-// Random play across nights and restarts, by its keys, against a model of the diary in the ticket.
-// The model keeps whole layouts, where the diary keeps moves.
+// Random play across nights and restarts, by its keys, against a model of the diary in README.md
+// and NOTES.md. The model keeps whole layouts, where the diary keeps moves.
 import bytes
 import random
 import ./app { App }

@@ -217,9 +217,6 @@ test "after a night that was left asleep, the next one opens" with scenarios {
       "night 2 · turn 1 · 24 cards",
     ]
     quit(second)
-
-    whole = read_file_bytes(home_diary) else panic("there's no diary")
-    check_damaged(whole[..whole.size / 2])
   })
 }
 
@@ -243,6 +240,18 @@ fn diary_after_a_turn(night: Int) -> List<u8> {
   _ = press(run, "ag")
   quit(run)
   read_file_bytes("night{night}") else panic("there's no diary")
+}
+
+test "a diary that has lost its second half is damaged, and left alone" with scenarios {
+  set_time_limit(120s)
+  on_a_machine(() => {
+    run = start("--night 1")
+    _ = follow_hints(run)
+    _ = press(run, "nag")
+    quit(run)
+    whole = read_file_bytes(home_diary) else panic("there's no diary")
+    check_damaged(whole[..whole.size / 2])
+  })
 }
 
 test "a diary with another diary or some text after it is damaged, and left alone" with scenarios {

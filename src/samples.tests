@@ -22,7 +22,9 @@ pub fn layout_of(text: Str) -> Layout {
 }
 
 // Like `layout_of`, in a game whose pillow has been turned.
-pub fn without_pillow(text: Str) -> Layout { Layout { ..layout_of(text), is_pillow_turned: true } }
+pub fn with_pillow_turned(text: Str) -> Layout {
+  Layout { ..layout_of(text), is_pillow_turned: true }
+}
 
 // Writes the piles as `layout_of` reads them.
 pub fn text_of(shown: Layout) -> Text {
