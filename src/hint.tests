@@ -1,8 +1,9 @@
 // Hints: first the search by itself, and then asking for hints and following them in a game.
 import random
-import ./app { App }
+import extra/term_ui as ui
+import ./app { App, Held }
 import ./board
-import ./player { dealt, down, escape, hinted_key, press, screen_after, text_after }
+import ./player { dealt, down, escape, hinted_key, press, screen_after, text_after, type_in }
 import ./samples { layout_of, with_pillow_turned }
 import ./screens { Shown, notice_row, only_the_pillow, prompt_row }
 import ./words
@@ -112,6 +113,18 @@ test "asking again gives the same answer, and picks up the same cards" {
     and first.contains("Holding 1 ")
 }
 
+test "a hint's cards and words outlast the rules, and keys that do nothing" {
+  var app = dealt(1)
+  hinted = press(edit app, "h")
+  expect hinted.notice == "Found a win in 27 moves. Lay 1 card from e on b."
+  expect press(edit app, "?x") == hinted and app.held == Held { from: 4, count: 1 }
+  before = copy app
+  var session = ui.Session.new(screens.smallest_window)
+  expect screens.shown_on(type_in(edit session, edit app, "AUQ")) == hinted
+  expect app == before and not session.has_quit()
+  expect press(edit app, "b").title == "night 1 · turn 1 · 24 cards"
+}
+
 test "a hint goes away when the layout or the held cards change" {
   expect not screen_after("8765 8765*", each("hc", "h{down}", "hu", "h{escape}"))
     .contains("Found a win")
@@ -203,6 +216,15 @@ test "a hint looks again after an undo, or a move of your own" {
   app.choose(6)
   while app.game.layout.status() is :awake { _ = follow_hint(edit app) }
   expect app.game.layout.status() == :asleep
+}
+
+test "hints keep to an earlier win while it still wins, until the night is opened again" {
+  var app = dealt(10)
+  earlier = "Found a win in 29 moves. Lay 1 card from b on e."
+  expect press(edit app, "e{down}bb{down}eh").notice == earlier
+  undone = press(edit app, "uuh")
+  expect undone.title == "night 10 · turn 0 · 24 cards" and undone.notice == earlier
+  expect press(edit app, "l\rh").notice == "Found a win in 26 moves. Lay 1 card from b on e."
 }
 
 // Undoes while the player is stuck or a hint says to, and then follows the hints to their end.

@@ -1,9 +1,10 @@
 // Several runs of the real main on one simulated machine, which share a diary.
+import codec
 import sim
 import extra/tui { Frame }
 import server/scenarios {
-  HostProcess, main_host, power_loss, read_file, read_file_bytes, remove_file, set_disk_fault,
-  start_command, wait, write_file,
+  CommandResult, HostProcess, run_command, power_loss, read_file, read_file_bytes, remove_file,
+  set_disk_fault, start_command, wait, write_file,
 }
 import ./deal
 import ./main as program
@@ -147,6 +148,24 @@ test "a night that reopens with the pillow as its only move says so" with scenar
   })
 }
 
+// An earlier version wrote this after `a` `g` on night 1, and then `n` `a` `t`.
+const earlier_diary = "636f6f6c736964652064696172790a000000334316556182abed60fa64018334073814f858a1"
+  + "03610ab81545e4060001e01818028334073814f858a103610ab81545e4000001e0181802"
+
+test "an earlier version's diary opens, and the same keys still write the same bytes"
+    with scenarios {
+  on_a_machine(() => {
+    contents = codec.from_hex(earlier_diary) else panic("it isn't hex")
+    write_file(home_diary, contents)
+    reopened = start("")
+    expect page_after(reopened, "l")
+      == ["2 nights, 0 slept", "▸ night 2 · turn 1 · 24 cards", "night 1 · turn 1 · 24 cards"]
+
+    _ = press(start("--night 1 --diary new"), "agnat")
+    expect read_file_bytes("new") == contents
+  })
+}
+
 test "a best gets better, and outlasts undoing and a slower win" with scenarios {
   set_time_limit(120s)
   on_a_machine(() => {
@@ -178,6 +197,19 @@ test "a night that's typed is remembered as the last, but isn't kept until it's 
     expect shown(second) == Shown { title: "night 2910 · turn 0 · 24 cards" }
     expect page_after(second, "l") == ["0 nights, 0 slept"]
     quit(second)
+  })
+}
+
+test "the page starts afresh each time, and quitting from it opens no night" with scenarios {
+  on_a_machine(() => {
+    first = start("--night 1")
+    _ = press(first, "agnagl{down}42{escape}")
+    expect page_after(first, "l")
+      == ["2 nights, 0 slept", "▸ night 2 · turn 1 · 24 cards", "night 1 · turn 1 · 24 cards"]
+    expect shown(first).prompt == "Choose a night, or type its number."
+    _ = press(first, "7")
+    quit(first)
+    expect shown(start("")).title == "night 2 · turn 1 · 24 cards"
   })
 }
 
@@ -316,6 +348,23 @@ test "an exact copy of the diary is in use if another run takes it first" with s
   })
 }
 
+test "an exact copy of the diary is out of reach once another run has played in it" with scenarios {
+  on_a_machine(() => {
+    first = start("--night 1")
+    _ = press(first, "ag")
+    replace_with_a_copy()
+    second = start("")
+    _ = press(second, "ae")
+    left = picture_on(frame_of(second))
+    expect press(first, "ge").notice == out_of_reach
+    for run in [first, second] { quit(run) }
+
+    third = start("")
+    expect shown(third).title == "night 1 · turn 2 · 24 cards"
+    expect picture_on(frame_of(third)) == left and left[6][1].starts_with("╭ 6 ")
+  })
+}
+
 test "if a turn and another run reach an exact copy together, just one has it" with scenarios {
   set_time_limit(120s)
   on_a_machine(() => {
@@ -354,6 +403,18 @@ test "of three copies that start together, just one has the diary" with scenario
     for run in runs { quit(run) }
     expect runs.count(run => last_words(run) == "{home_diary}: {in_use}") == 2
     expect shown(start("")) == Shown { title: left, notice: "Welcome back." }
+  })
+}
+
+test "--help names the options, an unknown one is refused, and neither makes a diary"
+    with scenarios {
+  on_a_machine(() => {
+    help = run_command("--help")
+    expect help.exit_code == 0
+    expect help.stdout.contains("--night N") and help.stdout.contains("--diary FILE")
+    expect run_command("--bogus")
+      == CommandResult { exit_code: 2, stderr: "coolside: unknown option --bogus (see --help)\n" }
+    expect read_file_bytes(home_diary) is none
   })
 }
 
@@ -430,6 +491,50 @@ test "a diary that's damaged during play is left alone" with scenarios {
     expect press(run, "ag").notice == damaged
     expect press(run, "ae").title == "night 1 · turn 2 · 24 cards · not saved"
     expect read_file(home_diary) == "hello"
+  })
+}
+
+test "a diary that's added to during play is left alone, and moving it away starts afresh"
+    with scenarios {
+  on_a_machine(() => {
+    first = start("--night 1")
+    _ = press(first, "ag")
+    added_to = (read_file_bytes(home_diary) else panic("there's no diary")) + "hello\n".bytes
+    write_file(home_diary, added_to)
+    expect press(first, "ae").notice == damaged
+    quit(first)
+    expect read_file_bytes(home_diary) == added_to
+
+    write_file("/tmp/damaged", added_to)
+    remove_file(home_diary)
+    second = start("--night 1")
+    expect shown(second) == Shown { title: "night 1 · turn 0 · 24 cards" }
+    expect page_after(second, "l") == ["0 nights, 0 slept"]
+  })
+}
+
+test "a night whose opening can't be saved opens at its deal" with scenarios {
+  on_a_machine(() => {
+    run = start("--night 1")
+    _ = press(run, "agn")
+    remove_file(home_diary)
+    expect press(run, "l\r")
+      == Shown { title: "night 1 · turn 0 · 24 cards · not saved", notice: out_of_reach }
+    quit(run)
+    expect read_file_bytes(home_diary) is none
+  })
+}
+
+test "a night that has reopened goes on if its next turn can't be saved" with scenarios {
+  on_a_machine(() => {
+    first = start("--night 1")
+    _ = press(first, "ag")
+    quit(first)
+    second = start("")
+    expect shown(second).notice == "Welcome back."
+    remove_file(home_diary)
+    expect press(second, "ae")
+      == Shown { title: "night 1 · turn 2 · 24 cards · not saved", notice: out_of_reach }
   })
 }
 
