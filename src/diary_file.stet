@@ -3,88 +3,9 @@
 // A run holds a lock on the file itself, to keep other runs out. `io.save` would put a new file at
 // that name, with no lock on it, so the file is written in place. To make that safe, a save first
 // adds a spare copy past the end, and cuts it off once the copy at the front is whole again.
-import bytes
-import crc
 import io
 import ./diary { Diary, Trouble }
-
-// A copy is this signature, the size and the checksum of the diary's bytes, and then those bytes.
-const signature = "coolside diary\n"
-const header_size = signature.size + 8
-
-// A spare copy starts on a block of its own, so that a torn write can't harm both copies.
-const block_size = 4096
-
-// Returns what the file should hold.
-pub fn contents_for(kept: Diary) -> List<u8> { with_header(bytes.encode(kept)) }
-
-fn with_header(body: [u8]) -> List<u8> {
-  claim checked_body(result) == body
-
-  var contents = copy signature.bytes
-  contents.put_be32(u32(body.size))
-  contents.put_be32(crc.crc32(0, body))
-  contents.extend(body)
-  contents
-}
-
-// Returns the diary's bytes from the copy that these start with, if it's whole.
-fn checked_body(contents: [u8]) -> [u8]? {
-  rest = try contents.strip_prefix(signature)
-  (size, checksum) = (try rest.be32(0), try rest.be32(4))
-  body = try rest.slice(8, 8 + Int(size))
-  if crc.crc32(0, body) == checksum { body } else { none }
-}
-
-// Returns the first whole copy, or none if the file is damaged.
-fn diary_in(contents: [u8]) -> Diary? {
-  for at in 0..contents.size by block_size {
-    body = checked_body(contents[at..]) else continue
-    end = at + header_size + body.size
-    if end < contents.size and not is_leftover(contents, at, end) { return none }
-    return bytes.try_decode<Diary>(body)
-  }
-
-  none
-}
-
-// Whether a save that was cut short may have left what follows the copy from `start` to `end`. The
-// next save erases that, so README.md gives this rule.
-fn is_leftover(contents: [u8], start: Size, end: Size) -> Bool {
-  if has_stray_signature(contents) { return false }
-
-  // The gap before a spare copy is all zeros, unless the diary had just got shorter.
-  next_block = end.round_up(block_size)
-  if contents[end..].first_items(max(next_block - end, 1)).all(byte => byte == 0) { return true }
-
-  for at in next_block..contents.size by block_size {
-    if signature.starts_with(contents[at..].first_items(signature.size)) { return true }
-  }
-
-  // A power cut can bring back the last save's spare copy, with the next one's torn over its start.
-  // Its end is left, since a diary grows by only a turn at a time.
-  (contents.size - end) % block_size == 0
-    and contents.ends_with(contents[start..end].last_items(header_size))
-}
-
-// Whether a copy starts where no save would put one, as it does when two diaries are joined.
-fn has_stray_signature(contents: [u8]) -> Bool {
-  var at = 0
-  while contents[at..].find_bytes(signature) is some(offset) {
-    if (at + offset) % block_size != 0 { return true }
-    at += offset + signature.size
-  }
-
-  false
-}
-
-pub proof fn reads_back(kept: Diary) {
-  claim if contents_for(kept) returns contents {
-    if diary_in(contents) returns decoded { decoded is some(found) and identical(found, kept) }
-  }
-
-  maps_go_by_entries()
-}
+import ./diary_format { contents_for, diary_in, signature }
 
 // Other runs are kept out until this is released or dropped, or the program is killed.
 pub type DiaryFile { path: Path, locked: io.File }
@@ -139,12 +60,8 @@ pub fn DiaryFile.save(edit self, before: [u8], after: [u8]) fails Trouble {
       fail if diary_in(found) is none { Trouble.damaged } else { Trouble.out_of_reach }
     }
 
-    // A new block whose first sync fails stays lost until it's cut off. So any that the front copy
-    // will grow into are written along with the spare, while they still can be. They start as a
-    // copy does, since zeros could hide the signature of an earlier spare from `is_leftover`.
-    first_free = before.size.round_up(block_size)
-    filler = after.first_items(max(after.size.round_up(block_size) - first_free, 0))
-    write(file, first_free, filler + after) catch e {
+    (at, spare) = diary_format.spare_for(after, before.size)
+    write(file, at, spare) catch e {
       @locked.resize(before.size)  // After a failed sync, `file` can't do this.
       fail e
     }

@@ -69,7 +69,7 @@ test "a diary that's cut short, or has any byte changed, is damaged and left alo
 }
 
 test "a file isn't a diary just because there's one inside it" {
-  expect_damaged(List.filled(block_size, u8('x')) + contents_for(diary_of(2)))
+  expect_damaged(List.filled(4096, u8('x')) + contents_for(diary_of(2)))
 }
 
 test "whatever is added to a diary, the file is damaged and left alone" (

@@ -12,6 +12,7 @@ import ./app { App }
 import ./deal { Night }
 import ./diary { Diary, Trouble }
 import ./diary_file { DiaryFile }
+import ./diary_format
 import ./game
 import ./view
 import ./words
@@ -76,7 +77,7 @@ fn start(asked: Night?, path: Path?) -> (State, DiaryFile?) {
 
 fn save(edit file: DiaryFile, edit state: State, even_if_unchanged: Bool = false) {
   if state.app.trouble is none {
-    contents = diary_file.contents_for(state.app.diary)
+    contents = diary_format.contents_for(state.app.diary)
     if contents == state.saved and not even_if_unchanged { return }
 
     // A signal cancels this task, and a save that's under way should still finish.

@@ -6,7 +6,7 @@ import ./driver { Run }
 import /src/cards { Card }
 import /src/deal
 import /src/diary { Diary }
-import /src/diary_file
+import /src/diary_format
 import /src/game { Game }
 import /src/layout { Layout, Move }
 
@@ -21,7 +21,7 @@ fn write_diary(night_count: u32) {
   _ = first.play(Move { from: 0, count: 1, to: 6 })
   for night in u32(2)..=night_count { kept.note(night, long) }
   kept.note(1, first)
-  io.save("diary", diary_file.contents_for(kept))
+  io.save("diary", diary_format.contents_for(kept))
 }
 
 // How long it takes to start, play and undo ten turns, and show the diary's page.
