@@ -1,17 +1,25 @@
-// The file that the diary is kept in.
+// The file that the diary is kept in. Its bytes are described in src/diary_format.stet.
 //
 // A run holds a lock on the file itself, to keep other runs out. `io.save` would put a new file at
-// that name, with no lock on it, so the file is written in place. To make that safe, a save first
-// adds a spare copy past the end, and cuts it off once the copy at the front is whole again.
+// that name, with no lock on it, so the file is written in place. A save goes like this:
+//
+// 1. If an exact copy has replaced the file, as syncing does, the run moves its lock to that.
+// 2. It checks that the file still holds what this run left there.
+// 3. It adds a spare copy past the end, after filler for any blocks that the diary will grow into.
+// 4. It writes over the copy at the front, and cuts the rest off once that's whole again.
 import io
 import ./diary { Diary, Trouble }
 import ./diary_format { contents_for, diary_in, signature }
 
 // Other runs are kept out until this is released or dropped, or the program is killed.
-pub type DiaryFile { path: Path, locked: io.File }
+pub type DiaryFile {
+  path: Path,
+  locked: io.File,
+  contents: List<u8>,  // What this run last read or wrote.
+}
 
-// Returns the file, with the diary and the bytes that it holds. It's created if it's missing.
-pub fn open(path: Path) -> (DiaryFile, Diary, List<u8>) fails Trouble {
+// Returns the file, with the diary that it holds. It's created if it's missing.
+pub fn open(path: Path) -> (DiaryFile, Diary) fails Trouble {
   {
     if io.stat(path) is some(found) and found.kind is not :file { fail Trouble.out_of_reach }
     var locked = lock(path)
@@ -24,7 +32,7 @@ pub fn open(path: Path) -> (DiaryFile, Diary, List<u8>) fails Trouble {
 
     contents = read_contents(locked)
     kept = diary_in(contents) else fail Trouble.damaged
-    (DiaryFile { path, locked }, kept, contents)
+    (DiaryFile { path, locked, contents }, kept)
   } catch io.Error(_) {
     fail Trouble.out_of_reach
   }
@@ -45,35 +53,32 @@ fn read_contents(file: io.File) -> List<u8> {
   file.read_all()
 }
 
-// Replaces the contents, unless something else has changed them since they were `before`. Wherever
-// this stops, the file holds either the old diary or the new one.
-pub fn DiaryFile.save(edit self, before: [u8], after: [u8]) fails Trouble {
-  {
+// Replaces the diary, unless something else has changed the file. Wherever this stops, the file
+// holds either the old diary or the new one.
+pub fn DiaryFile.save(edit self, kept: Diary, even_if_unchanged: Bool = false) fails Trouble {
+  contents = contents_for(kept)
+  if contents == @contents and not even_if_unchanged { return }
+
+  // A signal cancels this task, and a save that's under way should still finish.
+  as_cleanup(() => {
     // Opening it again shows whether it still has its name, and may still be written.
     file = io.open_to_write(@path, create: false)
-
-    // If another run is opening a copy just now, there's a spare after the same diary.
-    if not @is_locked(file) and read_contents(file).starts_with(before) { @move_to_copy() }
-
-    found = read_contents(file)
-    if found != before or not @is_locked(file) {
-      fail if diary_in(found) is none { Trouble.damaged } else { Trouble.out_of_reach }
-    }
-
-    (at, spare) = diary_format.spare_for(after, before.size)
-    write(file, at, spare) catch e {
-      @locked.resize(before.size)  // After a failed sync, `file` can't do this.
-      fail e
-    }
-
-    write(file, 0, after)
-    file.resize(after.size)
-  } catch io.Error(_) {
+    if @is_exact_copy(file) { @move_to_copy() }
+    @check_unchanged(file)
+    @write_over(file, contents)
+  }) catch io.Error(_) {
     fail Trouble.out_of_reach
   }
+
+  @contents = contents
 }
 
 fn DiaryFile.is_locked(self, file: io.File) -> Bool { file.stat().is_same_file(@locked.stat()) }
+
+// If another run is opening the copy just now, there's a spare after the same diary.
+fn DiaryFile.is_exact_copy(self, file: io.File) -> Bool {
+  not @is_locked(file) and read_contents(file).starts_with(@contents)
+}
 
 // Takes the file that has replaced the diary. Whatever put it there may not have synced it, and a
 // power cut mustn't bring the old one back.
@@ -81,6 +86,24 @@ fn DiaryFile.move_to_copy(edit self) {
   @locked = lock(@path, create: false)
   @locked.sync()
   io.sync_parent(@path)
+}
+
+fn DiaryFile.check_unchanged(self, file: io.File) {
+  found = read_contents(file)
+  if found != @contents or not @is_locked(file) {
+    fail if diary_in(found) is none { Trouble.damaged } else { Trouble.out_of_reach }
+  }
+}
+
+fn DiaryFile.write_over(self, file: io.File, contents: [u8]) {
+  (at, spare) = diary_format.spare_for(contents, @contents.size)
+  write(file, at, spare) catch e {
+    @locked.resize(@contents.size)  // After a failed sync, `file` can't do this.
+    fail e
+  }
+
+  write(file, 0, contents)
+  file.resize(contents.size)
 }
 
 fn write(file: io.File, at: Size, contents: [u8]) {

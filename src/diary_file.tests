@@ -31,8 +31,8 @@ fn diary_sized(size: Int) -> Diary {
 }
 
 fn save_diary(kept: Diary) {
-  var (file, _, contents) = open("diary")
-  file.save(contents, contents_for(kept))
+  var (file, _) = open("diary")
+  file.save(kept, even_if_unchanged: true)
 }
 
 fn saved_diary() -> Diary { open("diary").1 }
@@ -108,10 +108,10 @@ test "two diaries that are joined are damaged, even if either one's last save wa
 }
 
 test "only one run has the diary, however often it saves, until it lets go" {
-  var (file, _, contents) = open("diary")
+  var (file, _) = open("diary")
   expect open("diary") fails :in_use
-  file.save(contents, contents_for(diary_of(1)))
-  file.save(contents_for(diary_of(1)), contents_for(diary_of(2)))
+  file.save(diary_of(1))
+  file.save(diary_of(2))
   expect open("diary") fails :in_use
   file.release()
   expect saved_diary() == diary_of(2)
@@ -134,7 +134,7 @@ fn named_files() -> Map<Text, List<u8>> {
 
 test "a file that something else has changed is left as it is" {
   save_diary(diary_of(1))
-  var (file, _, contents) = open("diary")
+  var (file, _) = open("diary")
   trouble = match each(
     "written over",
     "cut",
@@ -161,7 +161,7 @@ test "a file that something else has changed is left as it is" {
       :out_of_reach
     }
     "replaced by a longer file" => {
-      io.save("diary", contents + "hello".bytes)
+      io.save("diary", contents_for(diary_of(1)) + "hello".bytes)
       :damaged
     }
     "replaced" => {
@@ -175,15 +175,15 @@ test "a file that something else has changed is left as it is" {
   }
 
   files = named_files()
-  expect file.save(contents, contents_for(diary_of(2))) fails trouble
+  expect file.save(diary_of(2)) fails trouble
   expect named_files() == files
 }
 
 test "an exact copy is in use while another run is in the middle of its first save there" {
-  var (file, _, contents) = open("diary")
-  io.save("diary", with_spare(contents))
+  var (file, _) = open("diary")
+  io.save("diary", with_spare(contents_for(Diary.new())))
   _other = open("diary")
-  expect file.save(contents, contents_for(diary_of(1))) fails :in_use
+  expect file.save(diary_of(1)) fails :in_use
 }
 
 type Step = start | save | save_and_lose_power | quit | write_over | replace_with_a_copy
@@ -209,14 +209,13 @@ test "however runs and exact copies take turns, just one run saves, and no save 
       }
       :save | :save_and_lose_power => {
         var run = runs[who].take() else continue
-        before = contents_for(diary_of(run.night_count))
-        after = contents_for(diary_of(run.night_count + 1))
+        longer = diary_of(run.night_count + 1)
         if run.night_count != night_count {
-          expect run.file.save(before, after) fails :out_of_reach
+          expect run.file.save(longer) fails :out_of_reach
         } else if holder is some(other) and other != who {
-          expect run.file.save(before, after) fails :in_use
+          expect run.file.save(longer) fails :in_use
         } else {
-          run.file.save(before, after)
+          run.file.save(longer)
           night_count += 1
           (runs[who], holder) = (Run { file: take run.file, night_count }, who)
           if step is :save_and_lose_power {
@@ -297,10 +296,9 @@ test "a diary that failed to grow into a new block still has the next run's save
 
 // Saves these in turn, in a run that stops at its first failure. Returns how many were saved.
 fn save_each(diaries: [Diary]) -> Int {
-  var (file, _, before) = open("diary") catch :out_of_reach { return 0 }
+  var (file, _) = open("diary") catch :out_of_reach { return 0 }
   for at, kept in diaries {
-    file.save(before, contents_for(kept)) catch :out_of_reach { return at }
-    before = contents_for(kept)
+    file.save(kept, even_if_unchanged: true) catch :out_of_reach { return at }
   }
 
   diaries.size

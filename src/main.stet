@@ -12,7 +12,6 @@ import ./app { App }
 import ./deal { Night }
 import ./diary { Diary, Trouble }
 import ./diary_file { DiaryFile }
-import ./diary_format
 import ./game
 import ./view
 import ./words
@@ -30,9 +29,6 @@ const random_nights = 99_999
 
 // How long the program has to finish after a signal such as SIGTERM.
 const time_to_stop = 5s
-
-// `saved` is what the diary's file holds.
-type State { app: App, saved: List<u8> = [] }
 
 // A save may move to another file. The view runs as a task on a copy of the state, and an open file
 // can't be copied, so the view borrows it from here.
@@ -60,42 +56,33 @@ fn first_night(asked: Night?, take kept: Diary, trouble: Trouble?) -> App {
   App.opened(night, kept, trouble)
 }
 
-fn open_diary(path: Path?) -> (DiaryFile, Diary, List<u8>) {
+fn open_diary(path: Path?) -> (DiaryFile, Diary) {
   diary_file.open(path else fail Trouble.out_of_reach)
 }
 
-fn start(asked: Night?, path: Path?) -> (State, DiaryFile?) {
-  var (file, kept, saved) = open_diary(path) catch trouble {
-    return (State { app: first_night(asked, Diary.new(), trouble) }, none)
+fn start(asked: Night?, path: Path?) -> (App, DiaryFile?) {
+  var (file, kept) = open_diary(path) catch trouble {
+    return (first_night(asked, Diary.new(), trouble), none)
   }
 
   // This saves even if nothing has changed, to find out now whether it can.
-  var state = State { app: first_night(asked, kept, none), saved }
+  var state = first_night(asked, kept, none)
   save(edit file, edit state, even_if_unchanged: true)
   (state, file)
 }
 
-fn save(edit file: DiaryFile, edit state: State, even_if_unchanged: Bool = false) {
-  if state.app.trouble is none {
-    contents = diary_format.contents_for(state.app.diary)
-    if contents == state.saved and not even_if_unchanged { return }
-
-    // A signal cancels this task, and a save that's under way should still finish.
-    {
-      as_cleanup(() => file.save(state.saved, contents))
-      state.saved = contents
-    } catch trouble {
-      state.app.stop_saving(trouble)
-    }
+fn save(edit file: DiaryFile, edit state: App, even_if_unchanged: Bool = false) {
+  if state.trouble is none {
+    file.save(state.diary, even_if_unchanged) catch trouble { state.stop_saving(trouble) }
   }
 
-  if state.app.trouble is not none { file.release() }
+  if state.trouble is not none { file.release() }
 }
 
-fn borrow_and_save(edit state: State) {
+fn borrow_and_save(edit state: App) {
   var file = OpenDiary.exchange(none) else {
     // The view outlives a panic in a save, but the file that it had borrowed doesn't.
-    if state.app.trouble is none { state.app.stop_saving(:out_of_reach) }
+    if state.trouble is none { state.stop_saving(:out_of_reach) }
     return
   }
 
@@ -104,11 +91,11 @@ fn borrow_and_save(edit state: State) {
 }
 
 // Takes over the terminal, runs the view until it ends, and then puts the terminal back.
-fn run_on_screen(edit state: State) -> ui.Ending {
+fn run_on_screen(edit state: App) -> ui.Ending {
   (ending, received) = terminal.full_screen(time_to_stop, screen => with ScreenIo = screen.io() {
     options = ui.Options { uses_mouse: false, uses_alt: false }
     ui.run(edit state, options, (edit draft, edit provider) => with ui.View = edit provider {
-      view.show(edit draft.app)
+      view.show(edit draft)
 
       // Nothing is painted until this closure returns, so a change is saved before it's shown.
       borrow_and_save(edit draft)
@@ -129,7 +116,7 @@ fn play(options: Options) -> ui.Ending {
   path = diary_path(options)
   var (state, file) = start(options.night, path)
   ending = with OpenDiary = Slot { file } { run_on_screen(edit state) }
-  if state.app.trouble is some(trouble) {
+  if state.trouble is some(trouble) {
     name = path?.display() else "$HOME/.coolside"
     Log.line("coolside: {system.unquoted_line("{name}: {words.not_saving(trouble)}")}")
   }
@@ -141,11 +128,11 @@ pub fn main() -> u8 {
   // Play starts with the cards of the night that was asked for, or else the diary's or a random
   // one.
   claim before run_on_screen(state) {
-    game.first_layout(state.app.game) == deal.for_night(state.app.night)
-      and state.app.held is none
+    game.first_layout(state.game) == deal.for_night(state.night)
+      and state.held is none
       and any cli.read<Options>(_, _, _, _, _) returned options {
         any first_night(asked, _, _) returned first {
-          asked == options.night and state.app.night == first.night
+          asked == options.night and state.night == first.night
         }
       }
   }
