@@ -11,8 +11,8 @@ import extra/term_ui as ui
 import ./app { App }
 import ./deal { Night }
 import ./diary { Diary, Trouble }
-import ./diary_file { DiaryFile }
 import ./game
+import ./saving { OpenDiary }
 import ./view
 import ./words
 
@@ -29,14 +29,6 @@ const random_nights = 99_999
 
 // How long the program has to finish after a signal such as SIGTERM.
 const time_to_stop = 5s
-
-// A save may move to another file. The view runs as a task on a copy of the state, and an open file
-// can't be copied, so the view borrows it from here.
-shared type Slot { file: DiaryFile? }
-
-shared port OpenDiary = Slot { exchange }
-
-fn Slot.exchange(edit self, take file: DiaryFile?) -> DiaryFile? { replace(edit @file, file) }
 
 // Returns none if there's no home folder to look in.
 fn diary_path(options: Options) -> Path? {
@@ -56,40 +48,6 @@ fn first_night(asked: Night?, take kept: Diary, trouble: Trouble?) -> App {
   App.opened(night, kept, trouble)
 }
 
-fn open_diary(path: Path?) -> (DiaryFile, Diary) {
-  diary_file.open(path else fail Trouble.out_of_reach)
-}
-
-fn start(asked: Night?, path: Path?) -> (App, DiaryFile?) {
-  var (file, kept) = open_diary(path) catch trouble {
-    return (first_night(asked, Diary.new(), trouble), none)
-  }
-
-  // This saves even if nothing has changed, to find out now whether it can.
-  var state = first_night(asked, kept, none)
-  save(edit file, edit state, even_if_unchanged: true)
-  (state, file)
-}
-
-fn save(edit file: DiaryFile, edit state: App, even_if_unchanged: Bool = false) {
-  if state.trouble is none {
-    file.save(state.diary, even_if_unchanged) catch trouble { state.stop_saving(trouble) }
-  }
-
-  if state.trouble is not none { file.release() }
-}
-
-fn borrow_and_save(edit state: App) {
-  var file = OpenDiary.exchange(none) else {
-    // The view outlives a panic in a save, but the file that it had borrowed doesn't.
-    if state.trouble is none { state.stop_saving(:out_of_reach) }
-    return
-  }
-
-  save(edit file, edit state)
-  _ = OpenDiary.exchange(file)
-}
-
 // Takes over the terminal, runs the view until it ends, and then puts the terminal back.
 fn run_on_screen(edit state: App) -> ui.Ending {
   (ending, received) = terminal.full_screen(time_to_stop, screen => with ScreenIo = screen.io() {
@@ -98,7 +56,7 @@ fn run_on_screen(edit state: App) -> ui.Ending {
       view.show(edit draft)
 
       // Nothing is painted until this closure returns, so a change is saved before it's shown.
-      borrow_and_save(edit draft)
+      saving.save(edit draft)
     })
   })
 
@@ -114,11 +72,16 @@ fn play(options: Options) -> ui.Ending {
   }
 
   path = diary_path(options)
-  var (state, file) = start(options.night, path)
-  ending = with OpenDiary = Slot { file } { run_on_screen(edit state) }
-  if state.trouble is some(trouble) {
+  (slot, kept, trouble) = saving.open(path)
+  var state = first_night(options.night, kept, trouble)
+  ending = with OpenDiary = slot {
+    saving.save(edit state, even_if_unchanged: true)
+    run_on_screen(edit state)
+  }
+
+  if state.trouble is some(reason) {
     name = path?.display() else "$HOME/.coolside"
-    Log.line("coolside: {system.unquoted_line("{name}: {words.not_saving(trouble)}")}")
+    Log.line("coolside: {system.unquoted_line("{name}: {words.not_saving(reason)}")}")
   }
 
   ending
