@@ -198,17 +198,18 @@ pub fn App.read_diary(edit self) {
   }
 }
 
-// Carries on without the diary, and says why.
-pub fn App.stop_saving(edit self, trouble: Trouble) {
+// Carries on without the diary, and says why. `is_opening` says that what couldn't be saved was the
+// opening of this night.
+pub fn App.stop_saving(edit self, trouble: Trouble, is_opening: Bool = false) {
   claim @trouble == trouble and @notice == :not_saving(trouble)
-  claim if (old @notice) is some(:welcome_back) {
+  claim if is_opening and (old @game).past.size > 0 {
     is_opened(self, old @night, old @diary, trouble)
   } else {
     @game == old @game and @held == old @held and @plan == old @plan and @answer == old @answer
   }
 
   // Without a diary nights open at their deal, and so does one whose opening couldn't be saved.
-  if @notice is some(:welcome_back) { self = App.opened(@night, @diary, trouble) }
+  if is_opening and @game.turns_played() > 0 { self = App.opened(@night, @diary, trouble) }
   (@trouble, @notice) = (trouble, :not_saving(trouble))
 }
 

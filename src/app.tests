@@ -54,7 +54,7 @@ test "without saving, nights open at their deal" {
 test "when saving stops, a game goes on, unless it was only just being opened" {
   var app = played(1, "ag"), reopened = App.opened(1, app.diary)
   app.stop_saving(:out_of_reach)
-  reopened.stop_saving(:out_of_reach)
+  reopened.stop_saving(:out_of_reach, is_opening: true)
   expect app.game.turns_played() == 1 and reopened.game == Game.new(deal.for_night(1))
 }
 

@@ -53,10 +53,11 @@ fn run_on_screen(edit state: App) -> ui.Ending {
   (ending, received) = terminal.full_screen(time_to_stop, screen => with ScreenIo = screen.io() {
     options = ui.Options { uses_mouse: false, uses_alt: false }
     ui.run(edit state, options, (edit draft, edit provider) => with ui.View = edit provider {
+      night_before = draft.night
       view.show(edit draft)
 
       // Nothing is painted until this closure returns, so a change is saved before it's shown.
-      saving.save(edit draft)
+      saving.save(edit draft, is_opening: draft.night != night_before)
     })
   })
 
@@ -75,7 +76,7 @@ fn play(options: Options) -> ui.Ending {
   (slot, kept, trouble) = saving.open(path)
   var state = first_night(options.night, kept, trouble)
   ending = with OpenDiary = slot {
-    saving.save(edit state, even_if_unchanged: true)
+    saving.save(edit state, is_opening: true)
     run_on_screen(edit state)
   }
 

@@ -525,6 +525,17 @@ test "a night whose opening can't be saved opens at its deal" with scenarios {
   })
 }
 
+test "opening the night that's on the screen has nothing to save, so its game is kept"
+    with scenarios {
+  on_a_machine(() => {
+    run = start("--night 1")
+    _ = press(run, "ag")
+    remove_file(home_diary)
+    expect press(run, "l\r")
+      == Shown { title: "night 1 · turn 1 · 24 cards", notice: "Welcome back." }
+  })
+}
+
 test "a night that has reopened goes on if its next turn can't be saved" with scenarios {
   on_a_machine(() => {
     first = start("--night 1")

@@ -22,9 +22,9 @@ pub fn open(path: Path?) -> (Slot, Diary, Trouble?) {
   }
 }
 
-// Saves the diary if it has changed. The first night is saved even if it hasn't, to find out at
-// once whether it can be.
-pub fn save(edit app: App, even_if_unchanged: Bool = false) {
+// Saves the diary if it has changed. `is_opening` says that this night has only just come onto the
+// screen. That's always saved, so that a run finds out at its start whether it can save.
+pub fn save(edit app: App, is_opening: Bool) {
   var file = OpenDiary.exchange(none) else {
     // The view outlives a panic in a save, but the file that it had borrowed doesn't.
     if app.trouble is none { app.stop_saving(:out_of_reach) }
@@ -32,7 +32,9 @@ pub fn save(edit app: App, even_if_unchanged: Bool = false) {
   }
 
   if app.trouble is none {
-    file.save(app.diary, even_if_unchanged) catch trouble { app.stop_saving(trouble) }
+    file.save(app.diary, even_if_unchanged: is_opening) catch trouble {
+      app.stop_saving(trouble, is_opening)
+    }
   }
 
   if app.trouble is not none { file.release() }
