@@ -1,4 +1,6 @@
 // The state of the interface, and what the player can do to it. It knows nothing about the screen.
+part proofs/app
+
 import ./cards
 import ./deal { Night }
 import ./diary { Diary, Trouble }
@@ -23,7 +25,7 @@ pub type Notice =
   | undone
   | nothing_to_undo
   | hint(Outlook)
-  | confirm_new_deal
+  | confirm_next_night
   | welcome_back
   | not_saving(Trouble)
 
@@ -98,11 +100,17 @@ pub type App {
   claim every method { (old @trouble) is none or @trouble is not none }
 
   // Nothing else changes a card or takes a turn, and that covers actions that are added later.
-  claim every method except [choose, turn_pillow, lay, undo, ask_for_new_deal, open, stop_saving] {
-    @game == old @game
-  }
+  claim every method except [
+    choose,
+    turn_pillow,
+    lay,
+    undo,
+    ask_for_next_night,
+    open,
+    stop_saving,
+  ] { @game == old @game }
 
-  claim every method except [ask_for_new_deal, open] { @night == old @night }
+  claim every method except [ask_for_next_night, open] { @night == old @night }
 
   // Undo can always go back to the deal.
   claim every method except [open, stop_saving] {
@@ -116,7 +124,7 @@ pub type App {
     lay,
     undo,
     ask_for_hint,
-    ask_for_new_deal,
+    ask_for_next_night,
     open,
     stop_saving,
   ] { @plan == old @plan }
@@ -165,18 +173,6 @@ pub spec fn is_opened(app: App, night: Night, kept: Diary, trouble: Trouble?) ->
     } else {
       app.game.past.size == 0
     }
-}
-
-// An unfinished night reopens just as it was left, with every layout that undo goes back to.
-// `later` is any diary that still has its entry, as it does while other nights are played.
-pub proof fn reopens_as_it_was_left(left: App, later: Diary) {
-  require game.first_layout(left.game) == deal.for_night(left.night)
-  require not left.game.layout.is_clear()
-  require later.entries.get(left.night) == left.diary.entries.get(left.night)
-
-  claim if App.opened(left.night, later) returns reopened {
-    reopened.game == left.game and reopened.trouble is none
-  }
 }
 
 // Opens a night, which may be the one that's on the screen.
@@ -388,56 +384,21 @@ fn outlook_for(current: Layout, plan: [Move]) -> Outlook {
   if hint.replays_to_win(current, plan) { :win(plan) } else { hint.look_ahead(current) }
 }
 
-// Each hint that's followed leaves the rest of its moves, so the hints win in as many as the first
-// one said.
-pub proof fn hints_count_down(app: App, moves: List<Move>) {
-  require app.notice == :hint(:win(moves)), moves.size > 0
-
-  claim if followed_and_asked_again(app, moves[0]) returns next {
-    game.is_played(app.game, moves[0], next.game)
-      and if moves.size == 1 {
-        next.game.layout.is_clear()
-      } else {
-        next.notice is some(:hint(:win(rest))) and rest == moves[1..]
-      }
-  }
-}
-
-fn followed_and_asked_again(app: App, move: Move) -> App {
-  var changed = app
-  if move.turns_pillow() { changed.turn_pillow() } else { changed.choose(move.to) }
-  changed.ask_for_hint()
-  changed
-}
-
-// So a player who undoes whenever there's no win to follow comes to one, at the deal if not before.
-pub proof fn hint_wins_at_the_deal(app: App) {
-  require game.first_layout(app.game) == deal.for_night(app.night), app.game.past.size == 0
-
-  claim if asked(app) returns next { next.notice is some(:hint(:win(_))) }
-}
-
-fn asked(app: App) -> App {
-  var changed = app
-  changed.ask_for_hint()
-  changed
-}
-
-// Opens the next night. If nothing is being saved, a game that's under way would be lost, so that
-// has to be asked twice.
-pub fn App.ask_for_new_deal(edit self) {
+// Opens the next night, where it was left if it has been played. If nothing is being saved, a game
+// that's under way would be lost, so that has to be asked twice.
+pub fn App.ask_for_next_night(edit self) {
   claim if old (@trouble is none
       or @game.past.size == 0
       or @game.layout.is_clear()
-      or @notice is some(:confirm_new_deal)) {
+      or @notice is some(:confirm_next_night)) {
     @night == (old @night + 1) % (1 << 32) and is_opened(self, @night, old @diary, old @trouble)
   } else {
-    @night == old @night and @game == old @game and @notice is some(:confirm_new_deal)
+    @night == old @night and @game == old @game and @notice is some(:confirm_next_night)
   }
 
   is_under_way = @game.turns_played() > 0 and @game.layout.status() is not :asleep
-  if @trouble is not none and is_under_way and @notice != :confirm_new_deal {
-    (@held, @notice) = (none, :confirm_new_deal)
+  if @trouble is not none and is_under_way and @notice != :confirm_next_night {
+    (@held, @notice) = (none, :confirm_next_night)
     return
   }
 

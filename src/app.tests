@@ -1,10 +1,10 @@
 import ./player { hinted_key, press }
 import ./samples { game_of }
 
-test "a new deal has the next night's cards, and the nights start again after the last" {
+test "the next night has its own cards, and the nights start again after the last" {
   (night, next) = each((u32(1), u32(2)), (4_294_967_295, 0))
   var app = App.new(night, deal.for_night(night))
-  app.ask_for_new_deal()
+  app.ask_for_next_night()
   expect app.night == next and app.game.layout == deal.for_night(next)
   expect app.game.layout != deal.for_night(night)
 }
@@ -22,7 +22,7 @@ test "a night reopens as it was left, with empty hands and no hint, and undoes t
   left = copy app.game
   app.open(1)
   expect app.notice is none and app.game == Game.new(deal.for_night(1))
-  app.ask_for_new_deal()
+  app.ask_for_next_night()
   expect app.game == left and app.held is none and app.notice == :welcome_back
   expect app.answer is none and app.plan.is_empty()
   for _ in 0..left.turns_played() { app.undo() }
@@ -47,7 +47,7 @@ test "without saving, nights open at their deal" {
   var app = played(2, "ag")
   app.open(1)
   app.stop_saving(:out_of_reach)
-  app.ask_for_new_deal()
+  app.ask_for_next_night()
   expect app.game == Game.new(deal.for_night(2)) and app.trouble == :out_of_reach
 }
 

@@ -53,7 +53,7 @@ fn handle_keys(edit app: App) {
   if ui.is_pressed(:char('t')) { app.turn_pillow() }
   if ui.is_pressed(:char('u')) { app.undo() }
   if ui.is_pressed(:char('h')) { app.ask_for_hint() }
-  if ui.is_pressed(:char('n')) { app.ask_for_new_deal() }
+  if ui.is_pressed(:char('n')) { app.ask_for_next_night() }
   if ui.is_pressed(:char('l')) { app.read_diary() }
   if ui.is_pressed(:char('?')) { app.is_reading_rules = true }
 }

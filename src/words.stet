@@ -60,7 +60,7 @@ pub fn notice(app: App) -> Text {
     :undone => "You roll back over."
     :nothing_to_undo => "There's nothing to undo."
     :hint(outlook) => advice(outlook)
-    :confirm_new_deal => "Press n again to give up this deal, or Esc to keep it."
+    :confirm_next_night => "Press n again to give up this deal, or Esc to keep it."
     :welcome_back => "Welcome back."
     :not_saving(trouble) => not_saving(trouble)
   }
