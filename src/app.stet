@@ -17,10 +17,9 @@ pub fn Held.move_to(self, to: PileIndex) -> Move { Move { from: @from, count: @c
 // What came of the last key.
 pub type Notice =
   | empty_pile
-  | refused(Move, Refusal)
+  | refused(Refusal)
   | drifted_off
   | turned_pillow
-  | pillow_used
   | empty_hands
   | undone
   | nothing_to_undo
@@ -267,14 +266,14 @@ pub fn App.turn_pillow(edit self) {
   claim if before.is_clear() {
     identical(self, old self)
   } else if before.is_pillow_turned {
-    @notice is some(:pillow_used)
+    @notice is some(:refused(:pillow_used))
   } else if (old @held) is none {
     @notice is some(:empty_hands)
   }
 
   if @game.layout.is_clear() { return }
   match @held {
-    _ if @game.layout.is_pillow_turned => @notice = :pillow_used
+    _ if @game.layout.is_pillow_turned => @notice = :refused(:pillow_used)
     none => @notice = :empty_hands
     some(held) => @lay(held.move_to(held.from))
   }
@@ -285,7 +284,7 @@ fn App.lay(edit self, move: Move) {
   cards_before = @game.layout.card_count()
   spec before = @game.layout
   if @game.play(move) is some(refusal) {
-    @notice = :refused(move, refusal)
+    @notice = :refused(refusal)
     return
   }
 

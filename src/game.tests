@@ -13,7 +13,8 @@ test "undo brings back a run that drifted off, and warmth that had cooled" {
 
 test "a refused move takes no turn" {
   var game = Game.new(layout_of("5 6"))
-  expect game.play(Move { from: 0, count: 1, to: 1 }) == :wrong_number
+  move = Move { from: 0, count: 1, to: 1 }
+  expect game.play(move) == :wrong_number(move)
   expect game == Game.new(layout_of("5 6"))
 }
 

@@ -79,8 +79,8 @@ fn Model.choose(edit self, pile: Int) {
   move = Move { from: hand.from, count: hand.count, to: pile }
   match now.refusal(move) {
     _ if pile == hand.from => (@held, @notice) = (none, "")
-    some(:too_warm) => @notice = "Pile {Char(letters[pile])} is too warm"
-    some(:wrong_number) => @notice = "Not on {Char(letters[pile])}."
+    some(:too_warm(_)) => @notice = "Pile {Char(letters[pile])} is too warm"
+    some(:wrong_number(_)) => @notice = "Not on {Char(letters[pile])}."
     some(:not_a_run | :pillow_used) => panic("only a run can be held, and it goes to another pile")
     none => @play(move, "")
   }

@@ -15,7 +15,8 @@ pub data Move { from: PileIndex, count: Size, to: PileIndex }
 // Whether the cards land back on their own pile, which they may do once in a game.
 pub fn Move.turns_pillow(self) -> Bool { @from == @to }
 
-pub type Refusal = pillow_used | not_a_run | wrong_number | too_warm
+// Why a move isn't allowed. Those that depend on where it would land have the move.
+pub type Refusal = pillow_used | not_a_run | wrong_number(Move) | too_warm(Move)
 
 pub type Status = awake | stuck | asleep
 
@@ -43,8 +44,8 @@ pub fn Layout.refusal(self, move: Move) -> Refusal? {
   if not (1 <= move.count <= cards.run_length(source)) { return :not_a_run }
   if move.turns_pillow() { return none }
   top = @piles[move.to].last() else return none
-  if top.up.number != source[source.size - 1].down.number + 1 { return :wrong_number }
-  if top.up.warmth == cards.too_warm { return :too_warm }
+  if top.up.number != source[source.size - 1].down.number + 1 { return :wrong_number(move) }
+  if top.up.warmth == cards.too_warm { return :too_warm(move) }
   none
 }
 

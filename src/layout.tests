@@ -19,8 +19,9 @@ test "a move is refused with its reason" {
   expect after("75 5", 0, 2, each(0, 1)) == "not_a_run"
   expect after("5 5", 0, each(0, 2), each(0, 1)) == "not_a_run"
   expect after("- 5", 0, 1, each(0, 1)) == "not_a_run"
-  expect after("5 6", 0, 1, 1) == "wrong_number"
-  expect after("5 5*", 0, 1, 1) == "too_warm"
+  move = Move { from: 0, count: 1, to: 1 }
+  expect layout_of("5 6").refusal(move) == :wrong_number(move)
+  expect layout_of("5 5*").refusal(move) == :too_warm(move)
 }
 
 test "a face that's too warm can still be moved, and lands cool side up" {

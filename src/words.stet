@@ -37,8 +37,6 @@ pub fn not_saving(trouble: Trouble) -> Text {
   "The diary is {trouble.reason}, so nothing is being saved."
 }
 
-const pillow_used = "You've already turned the pillow tonight."
-
 // What came of the last key.
 pub fn notice(app: App) -> Text {
   // The words are held to the layout itself, and not only to the outlook that they report.
@@ -52,10 +50,9 @@ pub fn notice(app: App) -> Text {
 
   match (app.notice else return "") {
     :empty_pile => "There's nothing there to pick up."
-    :refused(move, reason) => refusal(app.game.layout, move, reason)
+    :refused(reason) => refusal(app.game.layout, reason)
     :drifted_off => "A whole run drifts off. Your eyes grow heavy."
     :turned_pillow => "You turn the pillow over."
-    :pillow_used => pillow_used
     :empty_hands => "Pick up some cards first."
     :undone => "You roll back over."
     :nothing_to_undo => "There's nothing to undo."
@@ -85,12 +82,12 @@ fn instruction(move: Move) -> Text {
   "Lay {run} from {letter(move.from)} on {letter(move.to)}."
 }
 
-fn refusal(current: Layout, move: Move, reason: Refusal) -> Text {
+fn refusal(current: Layout, reason: Refusal) -> Text {
   match reason {
-    :pillow_used => pillow_used
+    :pillow_used => "You've already turned the pillow tonight."
     :not_a_run => "Those cards don't count down by one."
-    :too_warm => "Pile {letter(move.to)} is too warm to lay anything on."
-    :wrong_number => "Not on {letter(move.to)}. {what_it_needs(current, move)}"
+    :too_warm(move) => "Pile {letter(move.to)} is too warm to lay anything on."
+    :wrong_number(move) => "Not on {letter(move.to)}. {what_it_needs(current, move)}"
   }
 }
 
