@@ -50,14 +50,14 @@ pub type App {
   claim if @notice is some(:hint(:no_win)) { hint.is_lost(@game.layout) }
 
   // Its win turns the pillow only if every win does, however the player came to this layout.
-  claim if @notice is some(:hint(:win(moves))) and hint.spends_pillow(moves) {
+  claim if @notice is some(:hint(:win(moves))) and hint.turns_pillow(moves) {
     hint.needs_pillow(@game.layout)
   }
 
   // A win that needed the pillow is kept only while play has gone on from where it was found.
-  claim if hint.spends_pillow(@plan) {
+  claim if hint.turns_pillow(@plan) {
     @plan_turn <= @game.past.size and every turn in @plan_turn..=@game.past.size {
-      hint.is_past_saving_pillow(game.layout_at(@game, turn))
+      hint.is_pillow_turned_or_needed(game.layout_at(@game, turn))
     }
   }
 
@@ -288,7 +288,7 @@ fn App.lay(edit self, move: Move) {
     return
   }
 
-  proof hint.playing_on_saves_no_pillow(before, move)
+  proof hint.pillow_stays_turned_or_needed(before, move)
   @diary.note(@night, @game)
   (@held, @answer) = (none, none)
   if @plan.first() == move { _ = @plan.remove(0) }
@@ -328,7 +328,7 @@ pub fn App.undo(edit self) {
   claim @held is none
 
   // A hint's win is forgotten only if it turns the pillow, and this undoes a turn that led to it.
-  claim if hint.spends_pillow(old @plan) and @game.past.size < @plan_turn {
+  claim if hint.turns_pillow(old @plan) and @game.past.size < @plan_turn {
     @plan.size == 0
   } else {
     @plan == old @plan
@@ -339,7 +339,7 @@ pub fn App.undo(edit self) {
     @diary.note(@night, @game)
     (@notice, @answer) = (:undone, none)
 
-    // The plan may still win from an earlier layout, but so may moves that save the pillow.
+    // The plan may still win from an earlier layout, but so may moves that don't turn the pillow.
     if @game.turns_played() < @plan_turn and @plan.any(move => move.turns_pillow()) {
       @plan.clear()
     }
@@ -368,7 +368,7 @@ pub fn App.ask_for_hint(edit self) {
   claim if (old @answer) is not none { @answer == old @answer and hint.look_ahead never called }
 
   if @game.layout.status() is not :awake { return }
-  proof hint.pillow_is_spent_once(@game.layout, @plan)
+  proof hint.no_win_turns_pillow_again(@game.layout, @plan)
   outlook = @answer else outlook_for(@game.layout, @plan)
   if outlook is :win(moves) and moves != @plan {
     (@plan, @plan_turn) = (moves, @game.turns_played())

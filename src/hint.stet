@@ -30,7 +30,7 @@ pub spec fn is_lost(start: Layout) -> Bool {
   every moves: List<Move> { not wins(start, moves) }
 }
 
-pub spec fn spends_pillow(moves: [Move]) -> Bool {
+pub spec fn turns_pillow(moves: [Move]) -> Bool {
   any move in moves { move.from == move.to }
 }
 
@@ -40,12 +40,11 @@ pub spec data Line { moves: List<Move> }
 // Whether no moves at all win from here without turning the pillow.
 pub spec fn needs_pillow(start: Layout) -> Bool {
   every line: Line {
-    if wins(start, line.moves) { spends_pillow(line.moves) }
+    if wins(start, line.moves) { turns_pillow(line.moves) }
   }
 }
 
-// Whether the pillow is spent already, or is needed.
-pub spec fn is_past_saving_pillow(start: Layout) -> Bool {
+pub spec fn is_pillow_turned_or_needed(start: Layout) -> Bool {
   start.is_pillow_turned or needs_pillow(start)
 }
 
@@ -65,25 +64,24 @@ pub fn replays_to_win(start: Layout, moves: [Move]) -> Bool {
   current.is_clear()
 }
 
-// A win that saves the pillow comes first. The pillow is tried only if there's no such win.
+// Looks for a win without the pillow, and tries the pillow only if there's no such win.
 pub fn look_ahead(start: Layout, budget: Size = usual_budget) -> Outlook {
   claim if result is :win(moves) { wins(start, moves) }
   claim if result is :no_win { is_lost(start) }
-  claim if result is :win(moves) and spends_pillow(moves) { needs_pillow(start) }
+  claim if result is :win(moves) and turns_pillow(moves) { needs_pillow(start) }
 
-  var outlook = search(start, budget, saves_pillow: not start.is_pillow_turned)
+  var outlook = search(start, budget, avoids_pillow: true)
+
+  // If the pillow has been turned, that search has already tried every legal move.
   if outlook is :no_win and not start.is_pillow_turned {
-    outlook = search(start, budget, saves_pillow: false)
+    outlook = search(start, budget, avoids_pillow: false)
   }
 
   if outlook is :win(moves) and not replays_to_win(start, moves) {
     panic("the search's moves don't win")
   }
 
-  prove if outlook is :win(moves) and start.is_pillow_turned { not spends_pillow(moves) } by {
-    if outlook is :win(moves) { pillow_is_spent_once(start, moves) }
-  }
-
+  proof no_win_means_lost(start)
   outlook
 }
 
@@ -103,13 +101,18 @@ spec fn grows_from(start: Layout, nodes: [Node]) -> Bool {
   }
 }
 
-// A best-first search, so its wins are short but may not be the shortest.
-fn search(start: Layout, budget: Size, saves_pillow: Bool) -> Outlook {
-  claim if result is :win(moves) { wins(start, moves) }
-  claim if result is :win(moves) and saves_pillow { not spends_pillow(moves) }
-  claim if result is :no_win {
-    if saves_pillow { needs_pillow(start) } else { is_lost(start) }
+// Whether no moves at all win from here, leaving out those that turn the pillow if it's avoided.
+spec fn has_no_win(start: Layout, avoids_pillow: Bool) -> Bool {
+  every line: Line {
+    if not (avoids_pillow and turns_pillow(line.moves)) { not wins(start, line.moves) }
   }
+}
+
+// A best-first search, so its wins are short but may not be the shortest.
+fn search(start: Layout, budget: Size, avoids_pillow: Bool) -> Outlook {
+  claim if result is :win(moves) { wins(start, moves) }
+  claim if result is :win(moves) and avoids_pillow { not turns_pillow(moves) }
+  claim if result is :no_win { has_no_win(start, avoids_pillow) }
 
   if start.is_clear() { return :win([]) }
   var nodes: List<Node> = [Node { layout: start, turns: 0, origin: none }]
@@ -119,9 +122,9 @@ fn search(start: Layout, budget: Size, saves_pillow: Bool) -> Outlook {
   while waiting.pop((a, b) => a < b) is some((_, at)) {
     // Once nothing is waiting, every move from a node leads to a node, so no moves can win.
     invariant grows_from(start, nodes) and none_is_clear(nodes) and are_fingerprints(seen, nodes)
-    invariant if saves_pillow { none_turns_pillow(nodes) }
+    invariant if avoids_pillow { none_turns_pillow(nodes) }
     invariant every i, node in nodes {
-      is_waiting(waiting.items(), i) or is_explored(nodes, node.layout, saves_pillow)
+      is_waiting(waiting.items(), i) or is_explored(nodes, node.layout, avoids_pillow)
     }
 
     if nodes.size > budget { return :unsure }
@@ -130,16 +133,16 @@ fn search(start: Layout, budget: Size, saves_pillow: Bool) -> Outlook {
     for tried, move in moves {
       invariant grows_from(start, nodes) and at < nodes.size and nodes[at].layout == current
       invariant none_is_clear(nodes) and are_fingerprints(seen, nodes)
-      invariant if saves_pillow { none_turns_pillow(nodes) }
+      invariant if avoids_pillow { none_turns_pillow(nodes) }
       invariant every i, node in nodes {
-        i == at or is_waiting(waiting.items(), i) or is_explored(nodes, node.layout, saves_pillow)
+        i == at or is_waiting(waiting.items(), i) or is_explored(nodes, node.layout, avoids_pillow)
       }
 
       invariant every earlier in moves[..tried] {
-        if is_tried(earlier, saves_pillow) { leads_to_a_node(nodes, current, earlier) }
+        if is_tried(earlier, avoids_pillow) { leads_to_a_node(nodes, current, earlier) }
       }
 
-      if saves_pillow and move.turns_pillow() { continue }
+      if avoids_pillow and move.turns_pillow() { continue }
       next = current.after(move)
       key = fingerprint(next)
       prove if seen.has(key) { is_reached(nodes, next) } by {
@@ -151,21 +154,15 @@ fn search(start: Layout, budget: Size, saves_pillow: Bool) -> Outlook {
       is_won = next.is_clear()
       waiting.push((untidiness(next) * 3 + turns, nodes.size), (a, b) => a < b)
       nodes.push(Node { layout: next, turns, origin: (at, move) })
-      proof adding_keeps_nodes(before, nodes, saves_pillow)
+      proof adding_keeps_nodes(before, nodes, avoids_pillow)
       if is_won { return :win(moves_to(nodes, nodes.size - 1)) }
     }
   }
 
-  prove every moves: List<Move> {
-    if not saves_pillow { not wins(start, moves) }
-  } by {
-    no_node_wins(nodes, start, moves, saves_pillow)
-  }
-
   prove every line: Line {
-    if not spends_pillow(line.moves) { not wins(start, line.moves) }
+    if not (avoids_pillow and turns_pillow(line.moves)) { not wins(start, line.moves) }
   } by {
-    no_node_wins(nodes, start, line.moves, saves_pillow)
+    no_node_wins(nodes, start, line.moves, avoids_pillow)
   }
 
   :no_win
@@ -174,12 +171,12 @@ fn search(start: Layout, budget: Size, saves_pillow: Bool) -> Outlook {
 fn moves_to(nodes: [Node], end: Size) -> List<Move> {
   proved require end < nodes.size and grows_from(nodes[0].layout, nodes)
   claim if nodes[end].layout.is_clear() { wins(nodes[0].layout, result) }
-  claim if none_turns_pillow(nodes) { not spends_pillow(result) }
+  claim if none_turns_pillow(nodes) { not turns_pillow(result) }
 
   var moves = List<Move>(), at = end
   while nodes[at].origin is some((parent, move)) {
     invariant if nodes[end].layout.is_clear() { wins(nodes[at].layout, moves.reversed()) }
-    invariant if none_turns_pillow(nodes) { not spends_pillow(moves) }
+    invariant if none_turns_pillow(nodes) { not turns_pillow(moves) }
 
     moves.push(move)
     at = parent

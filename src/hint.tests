@@ -288,7 +288,7 @@ test "a hint says to turn the pillow when only that can win, and counts down to 
   expect app.diary.best(1) == 32
 }
 
-test "after an undo, a hint saves the pillow if it can, though its last win needed it" {
+test "after an undo, a hint does without the pillow if it can, though its last win needed it" {
   (night, count, first_move) = each((u32(698), 29, "b on g"), (9, 27, "c on g"))
   var app = dealt(night)
   earlier = press(edit app, "baa{down}ggah").notice

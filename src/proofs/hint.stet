@@ -98,15 +98,15 @@ spec fn leads_to_a_node(nodes: [Node], current: Layout, move: Move) -> Bool {
     and is_reached(nodes, current.after(move))
 }
 
-spec fn is_tried(move: Move, saves_pillow: Bool) -> Bool {
-  move.from != move.to or not saves_pillow
+spec fn is_tried(move: Move, avoids_pillow: Bool) -> Bool {
+  move.from != move.to or not avoids_pillow
 }
 
 // Whether every legal move that the search tries has been followed from this layout.
-spec fn is_explored(nodes: [Node], current: Layout, saves_pillow: Bool) -> Bool {
+spec fn is_explored(nodes: [Node], current: Layout, avoids_pillow: Bool) -> Bool {
   opaque
   every move: Move {
-    if layout.is_legal(current, move) and is_tried(move, saves_pillow) {
+    if layout.is_legal(current, move) and is_tried(move, avoids_pillow) {
       leads_to_a_node(nodes, current, move)
     }
   }
@@ -114,10 +114,10 @@ spec fn is_explored(nodes: [Node], current: Layout, saves_pillow: Bool) -> Bool 
 
 // If every move from a node leads to a node, and none is clear, no moves can ever reach a clear
 // layout.
-proof fn no_node_wins(nodes: [Node], current: Layout, moves: [Move], saves_pillow: Bool) {
+proof fn no_node_wins(nodes: [Node], current: Layout, moves: [Move], avoids_pillow: Bool) {
   require none_is_clear(nodes),
-    every node in nodes { is_explored(nodes, node.layout, saves_pillow) }
-  require is_reached(nodes, current), not (saves_pillow and spends_pillow(moves))
+    every node in nodes { is_explored(nodes, node.layout, avoids_pillow) }
+  require is_reached(nodes, current), not (avoids_pillow and turns_pillow(moves))
   claim not wins(current, moves)
   decreases moves.size
 
@@ -127,10 +127,10 @@ proof fn no_node_wins(nodes: [Node], current: Layout, moves: [Move], saves_pillo
     prove every node in nodes {
       if layout.is_rearranged(current, node.layout) { is_reached(nodes, current.after(first)) }
     } by {
-      move_stays_among_nodes(nodes, current, first, node.layout, saves_pillow)
+      move_stays_among_nodes(nodes, current, first, node.layout, avoids_pillow)
     }
 
-    no_node_wins(nodes, current.after(first), moves[1..], saves_pillow)
+    no_node_wins(nodes, current.after(first), moves[1..], avoids_pillow)
   }
 }
 
@@ -140,11 +140,11 @@ proof fn move_stays_among_nodes(
   current: Layout,
   move: Move,
   alike: Layout,
-  saves_pillow: Bool,
+  avoids_pillow: Bool,
 ) {
-  require layout.is_rearranged(current, alike), is_explored(nodes, alike, saves_pillow)
+  require layout.is_rearranged(current, alike), is_explored(nodes, alike, avoids_pillow)
   require layout.is_legal(current, move), current.after(move) returns _
-  require is_tried(move, saves_pillow)
+  require is_tried(move, avoids_pillow)
   claim is_reached(nodes, current.after(move))
 
   layout.legal_move_has_a_twin(current, move, alike)
@@ -175,7 +175,7 @@ proof fn seen_is_reached(seen: Set<Fingerprint>, nodes: [Node], key: Fingerprint
 }
 
 // What was reached stays reached when a node is added.
-proof fn adding_keeps_nodes(before: [Node], nodes: [Node], saves_pillow: Bool) {
+proof fn adding_keeps_nodes(before: [Node], nodes: [Node], avoids_pillow: Bool) {
   require nodes.size == before.size + 1, before.is_prefix_of(nodes)
   claim is_reached(nodes, nodes[before.size].layout)
   claim every node in before {
@@ -185,29 +185,42 @@ proof fn adding_keeps_nodes(before: [Node], nodes: [Node], saves_pillow: Bool) {
   }
 
   claim every node in before {
-    if is_explored(before, node.layout, saves_pillow) {
-      is_explored(nodes, node.layout, saves_pillow)
+    if is_explored(before, node.layout, avoids_pillow) {
+      is_explored(nodes, node.layout, avoids_pillow)
     }
   }
 }
 
-pub proof fn pillow_is_spent_once(start: Layout, moves: [Move]) {
-  claim if start.is_pillow_turned and wins(start, moves) { not spends_pillow(moves) }
+pub proof fn no_win_turns_pillow_again(start: Layout, moves: [Move]) {
+  claim if start.is_pillow_turned and wins(start, moves) { not turns_pillow(moves) }
   decreases moves.size
 
   if moves.first() is some(first) and start.is_pillow_turned and wins(start, moves) {
-    pillow_is_spent_once(start.after(first), moves[1..])
+    no_win_turns_pillow_again(start.after(first), moves[1..])
   }
 }
 
-// A win that saved the pillow after this move would have been one before it.
-pub proof fn playing_on_saves_no_pillow(start: Layout, move: Move) {
+// A layout is lost if a search with the pillow finds no win, or one without it once it's turned.
+proof fn no_win_means_lost(start: Layout) {
+  claim if has_no_win(start, avoids_pillow: start.is_pillow_turned) { is_lost(start) }
+
+  prove every moves: List<Move> {
+    if has_no_win(start, avoids_pillow: start.is_pillow_turned) { not wins(start, moves) }
+  } by {
+    no_win_turns_pillow_again(start, moves)
+    spec line = Line { moves }
+    prove not wins(start, line.moves)
+  }
+}
+
+// A win without the pillow after this move would have been one before it.
+pub proof fn pillow_stays_turned_or_needed(start: Layout, move: Move) {
   require layout.is_legal(start, move), start.after(move) returns _
-  claim if is_past_saving_pillow(start) { is_past_saving_pillow(start.after(move)) }
+  claim if is_pillow_turned_or_needed(start) { is_pillow_turned_or_needed(start.after(move)) }
 
   prove every line: Line {
     if needs_pillow(start) and move.from != move.to and wins(start.after(move), line.moves) {
-      spends_pillow(line.moves)
+      turns_pillow(line.moves)
     }
   } by {
     spec longer = Line { moves: [move] + line.moves }
