@@ -7,6 +7,7 @@ import ./diary { Diary, Trouble }
 import ./diary_page { Page }
 import ./game { Game }
 import ./hint { Outlook }
+import ./hint_memory { HintMemory }
 import ./layout { Layout, Move, PileIndex, Refusal }
 
 // The cards that the player has picked up. They stay on their pile until they're laid.
@@ -38,67 +39,14 @@ pub type App {
   pub readonly notice: Notice? = none,
   pub is_reading_rules: Bool = false,
   pub page: Page? = none,  // The diary's page, while it's shown in place of the game.
-  // What's left of the last win that a hint found. Hints keep to it while it still wins, since a
-  // fresh search each turn could lead the player around in a circle.
-  plan: List<Move> = [],
-  plan_turn: Size = 0,  // The turn at which that win was found.
-  // What the last hint said, until a turn is played or undone.
-  answer: Outlook? = none,
+  hints: HintMemory = HintMemory.new(),
 }
-  // What a hint says is true of the layout on the screen, and is never left over.
-  claim if @notice is some(:hint(:win(moves))) { hint.wins(@game.layout, moves) }
-  claim if @notice is some(:hint(:no_win)) { hint.is_lost(@game.layout) }
-
-  // Its win turns the pillow only if every win does, however the player came to this layout.
-  claim if @notice is some(:hint(:win(moves))) and hint.turns_pillow(moves) {
-    hint.needs_pillow(@game.layout)
-  }
-
-  // A win that needed the pillow is kept only while play has gone on from where it was found.
-  claim if hint.turns_pillow(@plan) {
-    @plan_turn <= @game.past.size and every turn in @plan_turn..=@game.past.size {
-      hint.is_pillow_turned_or_needed(game.layout_at(@game, turn))
-    }
-  }
-
-  // A hint leaves cards in hand only if it has found a win.
-  claim if @notice is some(:hint(outlook)) and @held is not none { outlook is :win(_) }
-
-  // With a win, the cards of its first move are in hand, and the next hint will keep to it.
-  claim if @notice is some(:hint(:win(moves))) {
-    moves.first() is some(first)
-      and @held == Held { from: first.from, count: first.count }
-      and @plan == moves
-  }
-
-  // An answer that's kept is the one that this layout would get afresh, and so is true of it.
-  claim if @answer is some(:no_win) { hint.is_lost(@game.layout) }
-  claim if @answer is some(kept) {
-    if hint.wins(@game.layout, @plan) {
-      kept == :win(@plan)
-    } else {
-      kept == hint.look_ahead(@game.layout) and kept is not :win(_)
-    }
-  }
-
   // What's in hand is always a run that's on its pile.
   claim if @held is some(held) {
     held.count >= 1 and cards.ends_in_run(@game.layout.piles[held.from], held.count)
   }
 
-  // The diary always has the night and the game that are on the screen.
-  claim diary.is_up_to_date(@diary, @night, @game)
-
-  // No night is forgotten, and no best gets worse.
-  claim every method { diary.loses_nothing(old @diary, @diary) }
-
-  // The other nights are left just as they were, and a new best is the game that's on the screen.
-  claim every method { diary.changes_only(old @diary, @diary, @night, @game) }
-
-  // Once saving has stopped, it doesn't start again.
-  claim every method { (old @trouble) is none or @trouble is not none }
-
-  // Nothing else changes a card or takes a turn, and that covers actions that are added later.
+  // Only these change a card or take a turn, and that covers actions that are added later.
   claim every method except [
     choose,
     turn_pillow,
@@ -116,6 +64,41 @@ pub type App {
     if @night == old @night { game.first_layout(@game) == game.first_layout(old @game) }
   }
 
+  // The diary always has the night and the game that are on the screen.
+  claim diary.is_up_to_date(@diary, @night, @game)
+
+  // No night is forgotten, and no best gets worse.
+  claim every method { diary.loses_nothing(old @diary, @diary) }
+
+  // The other nights are left just as they were, and a new best is the game that's on the screen.
+  claim every method { diary.changes_only(old @diary, @diary, @night, @game) }
+
+  // Once saving has stopped, it doesn't start again.
+  claim every method { (old @trouble) is none or @trouble is not none }
+
+  // What a hint says is true of the layout on the screen, and is never left over.
+  claim if @notice is some(:hint(:win(moves))) { hint.wins(@game.layout, moves) }
+  claim if @notice is some(:hint(:no_win)) { hint.is_lost(@game.layout) }
+
+  // Its win turns the pillow only if every win does, however the player came to this layout.
+  claim if @notice is some(:hint(:win(moves))) and hint.turns_pillow(moves) {
+    hint.needs_pillow(@game.layout)
+  }
+
+  // A hint leaves cards in hand only if it has found a win.
+  claim if @notice is some(:hint(outlook)) and @held is not none { outlook is :win(_) }
+
+  // With a win, the cards of its first move are in hand, and the next hint will keep to it.
+  claim if @notice is some(:hint(:win(moves))) {
+    moves.first() is some(first)
+      and @held == Held { from: first.from, count: first.count }
+      and @hints.plan == moves
+  }
+
+  // What the hints remember is true of the game on the screen.
+  claim hint_memory.plan_fits(@hints, @game)
+  claim hint_memory.answer_fits(@hints, @game)
+
   // Putting a hint's cards back, or holding others, doesn't forget its win.
   claim every method except [
     choose,
@@ -126,11 +109,11 @@ pub type App {
     ask_for_next_night,
     open,
     stop_saving,
-  ] { @plan == old @plan }
+  ] { @hints.plan == old @hints.plan }
 
   // Only a turn, an undo or opening a night forgets a hint's answer.
   claim every method except [ask_for_hint, open, stop_saving] {
-    if @game == old @game and @night == old @night { @answer == old @answer }
+    if @game == old @game and @night == old @night { @hints.answer == old @hints.answer }
   }
 
 // Starts from this layout, with a new diary.
@@ -200,7 +183,10 @@ pub fn App.stop_saving(edit self, trouble: Trouble, is_opening: Bool = false) {
   claim if is_opening and (old @game).past.size > 0 {
     is_opened(self, old @night, old @diary, trouble)
   } else {
-    @game == old @game and @held == old @held and @plan == old @plan and @answer == old @answer
+    @game == old @game
+      and @held == old @held
+      and @hints.plan == old @hints.plan
+      and @hints.answer == old @hints.answer
   }
 
   // Without a diary nights open at their deal, and so does one whose opening couldn't be saved.
@@ -226,14 +212,14 @@ pub fn App.choose(edit self, pile: PileIndex) {
   }
 
   // Playing the plan's next move leaves the rest of it, whoever picked the cards up.
-  spec planned = old @plan
+  spec planned = old @hints.plan
   claim if (old @held) is some(held)
       and held.from != pile
       and planned.first() == held.move_to(pile)
       and layout.is_legal(old @game.layout, held.move_to(pile)) {
-    @plan == planned[1..]
+    @hints.plan == planned[1..]
   } else {
-    @plan == planned
+    @hints.plan == planned
   }
 
   match @held {
@@ -251,16 +237,16 @@ fn App.pick_up(edit self, from: PileIndex) {
 // Flips the held cards where they lie, if the pillow hasn't been turned yet.
 pub fn App.turn_pillow(edit self) {
   spec before = old @game.layout
-  spec planned = old @plan
+  spec planned = old @hints.plan
   claim if (old @held) is some(held) and not before.is_pillow_turned {
     move = held.move_to(held.from)
     has_drifted = @game.layout.card_count() < before.card_count()
     game.is_played(old @game, move, @game)
       and @held is none
       and @notice == (if has_drifted { :drifted_off } else { :turned_pillow })
-      and @plan == if planned.first() == move { planned[1..] } else { planned[..] }
+      and @hints.plan == if planned.first() == move { planned[1..] } else { planned[..] }
   } else {
-    @game == old @game and @held == old @held and @plan == planned
+    @game == old @game and @held == old @held and @hints.plan == planned
   }
 
   claim if before.is_clear() {
@@ -290,8 +276,8 @@ fn App.lay(edit self, move: Move) {
 
   proof hint.pillow_stays_turned_or_needed(before, move)
   @diary.note(@night, @game)
-  (@held, @answer) = (none, none)
-  if @plan.first() == move { _ = @plan.remove(0) }
+  @hints.note_move(move)
+  @held = none
   if @game.layout.card_count() < cards_before { @notice = :drifted_off }
 }
 
@@ -328,21 +314,17 @@ pub fn App.undo(edit self) {
   claim @held is none
 
   // A hint's win is forgotten only if it turns the pillow, and this undoes a turn that led to it.
-  claim if hint.turns_pillow(old @plan) and @game.past.size < @plan_turn {
-    @plan.size == 0
+  claim if hint.turns_pillow(old @hints.plan) and @game.past.size < @hints.plan_turn {
+    @hints.plan.size == 0
   } else {
-    @plan == old @plan
+    @hints.plan == old @hints.plan
   }
 
   @held = none
   if @game.undo() {
     @diary.note(@night, @game)
-    (@notice, @answer) = (:undone, none)
-
-    // The plan may still win from an earlier layout, but so may moves that don't turn the pillow.
-    if @game.turns_played() < @plan_turn and @plan.any(move => move.turns_pillow()) {
-      @plan.clear()
-    }
+    @hints.note_undo(@game.turns_played())
+    @notice = :undone
   } else {
     @notice = :nothing_to_undo
   }
@@ -351,13 +333,13 @@ pub fn App.undo(edit self) {
 // Looks ahead. If it finds a win it picks up the first run to move, and otherwise holds nothing.
 pub fn App.ask_for_hint(edit self) {
   claim if @game.layout.status() is :awake {
-    @notice is some(:hint(said)) and @answer == said
+    @notice is some(:hint(said)) and @hints.answer == said
   } else {
     self == old self
   }
 
-  claim if @game.layout.status() is :awake and hint.wins(@game.layout, old @plan) {
-    @notice is some(:hint(:win(moves))) and moves == old @plan
+  claim if @game.layout.status() is :awake and hint.wins(@game.layout, old @hints.plan) {
+    @notice is some(:hint(:win(moves))) and moves == old @hints.plan
   }
 
   claim if @game.layout.status() is :awake and hint.look_ahead(@game.layout) is :win(_) {
@@ -365,22 +347,14 @@ pub fn App.ask_for_hint(edit self) {
   }
 
   // Asking again gives the same answer, with no search to wait for.
-  claim if (old @answer) is not none { @answer == old @answer and hint.look_ahead never called }
-
-  if @game.layout.status() is not :awake { return }
-  proof hint.no_win_turns_pillow_again(@game.layout, @plan)
-  outlook = @answer else outlook_for(@game.layout, @plan)
-  if outlook is :win(moves) and moves != @plan {
-    (@plan, @plan_turn) = (moves, @game.turns_played())
+  claim if (old @hints).answer is not none {
+    @hints.answer == old @hints.answer and hint.look_ahead never called
   }
 
+  if @game.layout.status() is not :awake { return }
+  outlook = @hints.ask(@game)
   @held = outlook.next_move().map(move => Held { from: move.from, count: move.count })
   @notice = :hint(outlook)
-  @answer = outlook
-}
-
-fn outlook_for(current: Layout, plan: [Move]) -> Outlook {
-  if hint.replays_to_win(current, plan) { :win(plan) } else { hint.look_ahead(current) }
 }
 
 // Opens the next night, where it was left if it has been played. If nothing is being saved, a game

@@ -24,7 +24,7 @@ test "a night reopens as it was left, with empty hands and no hint, and undoes t
   expect app.notice is none and app.game == Game.new(deal.for_night(1))
   app.ask_for_next_night()
   expect app.game == left and app.held is none and app.notice == :welcome_back
-  expect app.answer is none and app.plan.is_empty()
+  expect app.hints.answer is none and app.hints.plan.is_empty()
   for _ in 0..left.turns_played() { app.undo() }
   app.open(2)
   expect app.notice is none and app.game == Game.new(deal.for_night(2))
