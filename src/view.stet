@@ -23,8 +23,8 @@ pub fn show(edit app: App) {
 // This takes none of the game's keys, since the player couldn't see what they did.
 fn ask_for_room() {
   ui.canvas((edit frame) => {
-    frame.put(0, 0, "Needs {board.width}x{height}.", Style {})
-    frame.put(0, 1, "Enlarge the window, or q to quit.", Style {})
+    frame.put(0, 0, words.size_needed(board.width, height), Style {})
+    frame.put(0, 1, words.enlarge_window, Style {})
   })
 }
 
@@ -89,7 +89,7 @@ fn close_rules_at_a_key(edit app: App) {
 
 fn screen(app: App) -> Frame {
   var frame = Frame.new((board.width, height))
-  frame.put(0, 0, "The Cool Side Patience", Style { bold: true })
+  frame.put(0, 0, words.title, Style { bold: true })
   if app.page is some(page) {
     draw_diary(edit frame, app.diary, page)
     return frame
@@ -104,7 +104,7 @@ fn screen(app: App) -> Frame {
 
 fn draw_rules(edit frame: Frame) {
   for row, line in words.rules.lines() { frame.put(0, 2 + row, line, Style {}) }
-  frame.put(0, height - 1, "Press q to quit, or another key to play.", Style { dim: true })
+  frame.put(0, height - 1, words.rules_key_bar, Style { dim: true })
 }
 
 fn draw_diary(edit frame: Frame, kept: Diary, page: Page) {
@@ -117,12 +117,11 @@ fn draw_diary(edit frame: Frame, kept: Diary, page: Page) {
   }
 
   if page.is_refused {
-    frame.put(0, height - 4, "There's no such night.", Style { bold: true })
+    frame.put(0, height - 4, words.no_such_night, Style { bold: true })
   }
 
   frame.put(0, height - 3, words.typed_night(page.typed), Style {})
-  keys = "↑↓ mark   0-9 number   Backspace erase   Enter open   Esc back   q quit"
-  frame.put(0, height - 1, keys, Style { dim: true })
+  frame.put(0, height - 1, words.diary_key_bar, Style { dim: true })
 }
 
 fn draw_game(edit frame: Frame, app: App) {
@@ -138,6 +137,5 @@ fn draw_game(edit frame: Frame, app: App) {
 
   frame.put(0, height - 4, words.notice(app), Style { bold: true })
   frame.put(0, height - 3, words.prompt(app), Style {})
-  keys = "a-g pile   u undo   h hint   n new deal   l diary   ? rules   q quit"
-  frame.put(0, height - 1, keys, Style { dim: true })
+  frame.put(0, height - 1, words.game_key_bar, Style { dim: true })
 }

@@ -1,10 +1,20 @@
-// What the game says to the player. Each of these fits on one row.
+// What the game says to the player. Each of these fits on one row, but for the rules and the sky.
 import ./app { App }
 import ./board { letter }
 import ./cards
 import ./diary { Diary, Entry, Trouble }
 import ./hint { Outlook }
 import ./layout { Layout, Move, Refusal }
+
+pub const title = "The Cool Side Patience"
+
+pub const game_key_bar = "a-g pile   u undo   h hint   n new deal   l diary   ? rules   q quit"
+pub const diary_key_bar = "↑↓ mark   0-9 number   Backspace erase   Enter open   Esc back   q quit"
+pub const rules_key_bar = "Press q to quit, or another key to play."
+
+// These two are all that a window shows while it's too small.
+pub fn size_needed(columns: Int, rows: Int) -> Text { "Needs {columns}x{rows}." }
+pub const enlarge_window = "Enlarge the window, or q to quit."
 
 pub fn progress(app: App) -> Text {
   shown = standing(app.night, app.game.turns_played(), app.game.layout.card_count())
@@ -32,6 +42,8 @@ pub fn typed_night(digits: Str) -> Text {
   room = board.width - label.size
   if digits.size <= room { "{label}{digits}" } else { "{label}…{digits.last_bytes(room - 1)}" }
 }
+
+pub const no_such_night = "There's no such night."
 
 pub fn not_saving(trouble: Trouble) -> Text {
   "The diary is {trouble.reason}, so nothing is being saved."
