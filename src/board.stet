@@ -33,57 +33,64 @@ pub fn draw(edit frame: Frame, shown: Layout, held: Held?) {
     column = at * (card_width + 1)
     held_count = if held is some(hand) and hand.from == at { hand.count } else { 0 }
     landing = landing_cards(shown, held, at)
-    label = if held_count > 0 {
-      "[{letter(at)}]"
-    } else if landing.is_empty() {
-      " {letter(at)}"
-    } else {
-      "▸{letter(at)}◂"
-    }
-
-    is_marked = held_count > 0 or not landing.is_empty()
-    frame.put(column + 3, 0, label, Style {
-      bold: is_marked,
-      dim: held is not none and not is_marked,
-    })
-
-    // What's too tall is drawn two to a row: the outlines, and then the deepest cards.
-    excess = max(1 + pile.size + 2 + landing.size - height, 0)
-    landing_pairs = min(excess, landing.size / 2)
-    pile_pairs = excess - landing_pairs
-    for depth, card in pile {
-      is_held = depth >= pile.size - held_count
-      if depth < 2 * pile_pairs {
-        draw_narrow_edge(edit frame, half_column(column, depth), 1 + depth / 2, card, is_held)
-      } else {
-        draw_edge(edit frame, column, 1 + depth - pile_pairs, card, is_held)
-      }
-    }
-
-    var row = 1 + pile.size - pile_pairs
-    if pile.last() is some(top) {
-      draw_body(edit frame, column, row, top.up)
-      row += 2
-    } else if landing.is_empty() {
-      draw_hollow(edit frame, column, row)
-    }
-
-    draw_outlines(edit frame, column, row, landing, landing_pairs)
+    draw_label(edit frame, column, at, held, can_land: not landing.is_empty())
+    draw_pile(edit frame, column, pile, held_count, landing)
   }
 }
 
-// Where a card starts in a row that has two.
-fn half_column(column: Int, depth: Int) -> Int { column + depth % 2 * (card_width / 2) }
-
-fn draw_outlines(edit frame: Frame, column: Int, row: Int, landing: [Card], pairs: Int) {
-  faint = Style { dim: true }
-  for depth, card in landing {
-    if depth < 2 * pairs {
-      frame.put(half_column(column, depth), row + depth / 2, "┆ {card.up.number} ┆", faint)
-    } else {
-      frame.put(column, row + depth - pairs, "┆ {card.up.number}  ({card.down.number}) ┆", faint)
-    }
+// With cards in hand, it marks their own pile and those that they can land on, and dims the rest.
+fn draw_label(edit frame: Frame, column: Int, pile: PileIndex, held: Held?, can_land: Bool) {
+  (label, style) = if held?.from == pile {
+    ("[{letter(pile)}]", Style { bold: true })
+  } else if can_land {
+    ("▸{letter(pile)}◂", Style { bold: true })
+  } else {
+    (" {letter(pile)}", Style { dim: held is not none })
   }
+
+  frame.put(column + 3, 0, label, style)
+}
+
+// How many rows of a pile have two cards, and how many have two outlines.
+data Squeeze { card_pairs: Int, outline_pairs: Int }
+
+// What's too tall is drawn two to a row: the outlines, and then the deepest cards.
+fn squeeze(card_count: Size, outline_count: Size) -> Squeeze {
+  excess = max(1 + card_count + 2 + outline_count - height, 0)
+  outline_pairs = min(excess, outline_count / 2)
+  Squeeze { card_pairs: excess - outline_pairs, outline_pairs }
+}
+
+fn draw_pile(edit frame: Frame, column: Int, pile: [Card], held_count: Size, landing: [Card]) {
+  Squeeze { card_pairs, outline_pairs } = squeeze(pile.size, landing.size)
+  for depth, card in pile {
+    is_held = depth >= pile.size - held_count
+    draw_edge(edit frame, place_of(column, 1, depth, card_pairs), card, is_held)
+  }
+
+  var row = 1 + pile.size - card_pairs
+  if pile.last() is some(top) {
+    draw_body(edit frame, column, row, top.up)
+    row += 2
+  } else if landing.is_empty() {
+    draw_hollow(edit frame, column, row)
+  }
+
+  for depth, card in landing {
+    draw_outline(edit frame, place_of(column, row, depth, outline_pairs), card)
+  }
+}
+
+// Where a card or an outline starts. A narrow one shares its row with another.
+data Place { column: Int, row: Int, is_narrow: Bool }
+
+// Places one card of a stack that starts at this column and row, and whose first rows have pairs.
+fn place_of(column: Int, row: Int, depth: Int, pairs: Int) -> Place {
+  if depth >= 2 * pairs {
+    return Place { column, row: row + depth - pairs, is_narrow: false }
+  }
+
+  Place { column: column + depth % 2 * (card_width / 2), row: row + depth / 2, is_narrow: true }
 }
 
 // The held cards as this pile's letter would lay them on it, or nothing if it wouldn't.
@@ -93,27 +100,28 @@ fn landing_cards(shown: Layout, held: Held?, to: PileIndex) -> List<Card> {
   cards.flip_block(shown.piles[hand.from].last_items(hand.count))
 }
 
-// The row that shows even when a card is covered. Its underside is in parentheses.
-fn draw_edge(edit frame: Frame, column: Int, row: Int, card: Card, is_held: Bool) {
+// The row that shows even when a card is covered. Its underside is in parentheses. A narrow one
+// leaves that number out, since it's what's left of 9.
+fn draw_edge(edit frame: Frame, place: Place, card: Card, is_held: Bool) {
   (up, down) = (heat(card.up.warmth), heat(card.down.warmth))
   outline = Style { color: up.color }
-  frame.put(column, row, "╭", outline)
-  frame.append(" {card.up.number} ", Style { bold: true, reverse: is_held })
+  margin: Str = if place.is_narrow { "" } else { " " }
+  frame.put(place.column, place.row, "╭", outline)
+  frame.append("{margin}{card.up.number}{margin}", Style { bold: true, reverse: is_held })
   frame.append(up.gauge, outline)
-  frame.append("({card.down.number})", Style { dim: true })
+  if not place.is_narrow { frame.append("({card.down.number})", Style { dim: true }) }
   frame.append(down.gauge, Style { color: down.color })
   frame.append("╮", outline)
 }
 
-// The same at half the width, without the number underneath, which is what's left of 9.
-fn draw_narrow_edge(edit frame: Frame, column: Int, row: Int, card: Card, is_held: Bool) {
-  (up, down) = (heat(card.up.warmth), heat(card.down.warmth))
-  outline = Style { color: up.color }
-  frame.put(column, row, "╭", outline)
-  frame.append("{card.up.number}", Style { bold: true, reverse: is_held })
-  frame.append(up.gauge, outline)
-  frame.append(down.gauge, Style { color: down.color })
-  frame.append("╮", outline)
+fn draw_outline(edit frame: Frame, place: Place, card: Card) {
+  text = if place.is_narrow {
+    "┆ {card.up.number} ┆"
+  } else {
+    "┆ {card.up.number}  ({card.down.number}) ┆"
+  }
+
+  frame.put(place.column, place.row, text, Style { dim: true })
 }
 
 fn draw_body(edit frame: Frame, column: Int, row: Int, face: Face) {
