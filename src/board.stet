@@ -105,9 +105,9 @@ fn landing_cards(shown: Layout, held: Held?, to: PileIndex) -> List<Card> {
 fn draw_edge(edit frame: Frame, place: Place, card: Card, is_held: Bool) {
   (up, down) = (heat(card.up.warmth), heat(card.down.warmth))
   outline = Style { color: up.color }
-  margin: Str = if place.is_narrow { "" } else { " " }
+  number = if place.is_narrow { "{card.up.number}" } else { " {card.up.number} " }
   frame.put(place.column, place.row, "╭", outline)
-  frame.append("{margin}{card.up.number}{margin}", Style { bold: true, reverse: is_held })
+  frame.append(number, Style { bold: true, reverse: is_held })
   frame.append(up.gauge, outline)
   if not place.is_narrow { frame.append("({card.down.number})", Style { dim: true }) }
   frame.append(down.gauge, Style { color: down.color })
