@@ -11,6 +11,9 @@ pub proof fn reopens_as_it_was_left(left: App, later: Diary) {
   claim if App.opened(left.night, later) returns reopened {
     reopened.game == left.game and reopened.trouble is none
   }
+
+  // The diary gives back the moves that were played.
+  prove if later.moves_to_resume(left.night) returns moves { moves == left.game.moves }
 }
 
 // Each hint that's followed leaves the rest of its moves, so the hints win in as many as the first
