@@ -208,8 +208,6 @@ proof fn no_win_means_lost(start: Layout) {
     if has_no_win(start, avoids_pillow: start.is_pillow_turned) { not wins(start, moves) }
   } by {
     no_win_turns_pillow_again(start, moves)
-    spec line = Line { moves }
-    prove not wins(start, line.moves)
   }
 }
 
