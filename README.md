@@ -1,14 +1,51 @@
 # The Cool Side Patience
 
-A patience for someone who can't sleep. Every pillow card has two faces, moving a run turns it
-over, and a card that's left on top grows too warm to lay anything on.
+This is a game of patience, or solitaire, for someone who can't sleep, and it's played in a
+terminal. Every pillow card has two faces, moving a run turns it over, and a card that's left on top
+grows too warm to lay anything on. You win by clearing all the cards, which is called falling
+asleep. Each deal is a numbered *night*, and a *diary* remembers where you left each one.
+
+## Build it and play
+You need the Stet toolchain, and a terminal of at least 76 by 20 as both the game's input and its
+output. In this folder, build the game and open night 1 with a new diary:
 
     stet build
-    tmp/main               # where you left off, or else a random night
-    tmp/main --night 1     # a night's number always gives the same deal
-    tmp/main --diary FILE  # keeps the diary there, and not in ~/.coolside
+    tmp/main --night 1 --diary tmp/first-diary
 
-It needs a terminal of at least 76 by 20, as both its input and its output.
+1. Press `a` to pick up the 3 at the foot of pile a, and `g` to lay it on the empty pile. It flips
+   as it moves, so it lands as a 6.
+2. Press `a` and then `e`. The next card of pile a, a 6, lands as a 3 on the 4 of pile e.
+3. Press `h` for a hint. It picks up a card for you, and the screen then says:
+
+```
+The Cool Side Patience                           night 1 · turn 2 · 24 cards
+
+   [a]         b          c         ▸d◂         e          f          g
+╭ 5 ─(4)─╮ ╭ 3 ─(6)─╮ ╭ 8 ─(1)─╮ ╭ 2 ─(7)─╮ ╭ 7 ─(2)─╮ ╭ 6 ─(3)─╮ ╭ 6 ▄(3)─╮
+╭ 5 ▂(4)─╮ ╭ 1 ─(8)─╮ ╭ 2 ─(7)─╮ ╭ 6 ─(3)─╮ ╭ 8 ─(1)─╮ ╭ 2 ─(7)─╮ │  mild  │
+│  cool  │ ╭ 8 ─(1)─╮ ╭ 4 ─(5)─╮ ╭ 4 ─(5)─╮ ╭ 7 ─(2)─╮ ╭ 2 ─(7)─╮ ╰────────╯
+╰────────╯ ╭ 6 ▄(3)─╮ ╭ 8 ▄(1)─╮ ╭ 5 ▄(4)─╮ ╭ 4 ─(5)─╮ ╭ 8 ▄(1)─╮
+           │  mild  │ │  mild  │ │  mild  │ ╭ 3 ▂(6)─╮ │  mild  │
+           ╰────────╯ ╰────────╯ ╰────────╯ │  cool  │ ╰────────╯
+                                 ┆ 4  (5) ┆ ╰────────╯
+
+
+
+
+
+
+Found a win in 30 moves. Lay 1 card from a on d.
+Holding 1 card. Letter to lay, t to turn, ↑↓ more/fewer, Esc to put back.
+
+a-g pile   u undo   h hint   n new deal   l diary   ? rules   q quit
+```
+
+Press `d` to take that advice, `u` to undo a turn, or `q` to quit. To try the example again from its
+start, remove tmp/first-diary.
+
+From then on, run `tmp/main` by itself. It opens the night where you left off, or a random one the
+first time, and keeps its diary in ~/.coolside. `--night N` opens another night, whose number always
+gives the same deal, and `--diary FILE` keeps the diary in another file.
 
 ## Rules
 - There are 24 cards in seven piles, one of which starts empty. A card's two numbers add up to 9.
@@ -19,8 +56,9 @@ It needs a terminal of at least 76 by 20, as both its input and its output.
   exposed numbers add up to 10.
 - Once a night you may *turn the pillow*: the cards in hand flip where they lie, whatever is under
   them, so 6 5 becomes 4 3. It's a move like any other, and undoing it gives it back.
-- After each move, every exposed face warms by one step, and every hidden face cools by one: cold,
-  cool, mild, warm, too warm. Nothing can be laid on a face that's too warm, but it can be moved.
+- After each move, every exposed face warms by one step, even one that has just landed, and every
+  hidden face cools by one. The steps are cold, cool, mild, warm and too warm. Nothing can be laid
+  on a face that's too warm, but it can be moved.
 - A whole run, from 8 down to 1, drifts off. Clear all three and you're asleep.
 
 | Key | What it does |
@@ -49,24 +87,12 @@ screen, or the next one if you left that asleep.
 fewest turns in which you've fallen asleep on it. Mark a night with `↑` and `↓`, or type or paste
 any night's number, and press `Enter` to open it. `Esc` goes back to the game.
 
-If the file is replaced during play by an exact copy, as syncing does, saving goes on there.
-
-If the file is damaged, in use by another copy or out of reach, the game says so and you can still
-play. The title then ends with "not saved", the file is left alone, nights open at their deal, and
-`n` asks before it gives up a game. To start afresh after damage, quit, and rename or remove the
-file. The next run makes a new diary.
-
-A file with anything after its diary is damaged, unless that looks like what's left of a save that
-was cut short. A save first puts a spare copy at a multiple of 4,096 bytes, with zeros before it.
-So the game takes all that follows the diary for its own, and erases it, in two cases:
-- It starts with zeros, and they reach such a multiple or the end of the file.
-- It has the start or the end of a diary just where a spare copy's would be.
-
-That's the limit of what the file can show. Text that's added after a kill or a power cut, while a
-spare copy is still in the file, is erased with it. So is a second diary that happens to start on
-such a multiple. One that starts anywhere else is always noticed.
+If the diary can't be saved, the game says why and you can still play. The last section,
+[When the diary can't be saved](#when-the-diary-cant-be-saved), says what to do.
 
 ## What's proved
+`stet prove` proves each of these, within the limits that the next section gives.
+
 **Turns**
 - A move is allowed exactly when the rules allow it, so nothing is laid on a face that's too warm.
   A refused move changes no card and takes no turn.
@@ -126,32 +152,55 @@ such a multiple. One that starts anywhere else is always noticed.
   to the disk and back is only tested.
 
 ## Where the proofs stop
-They start at the player's actions, such as "undo" or "choose this pile", and end at the game's
+The proofs start at the player's actions, such as "undo" or "choose this pile", and end at the game's
 state and the first words of its messages. They're about calls that return, so they don't rule out
 a panic, or a search or a deal that never ends. Indexes, and that a card's two numbers differ, are
 checked at run time wherever the compiler can't prove them.
 
 ## What's only tested
-- That each key does its own action, once, and that `n` asks before it gives up a game that isn't
-  saved. Whole games are played by their keys against a model.
-- That each change is saved before it's shown, and that the diary still opens with it after a kill,
-  a power cut or a failing disk. Those are simulated at each step of a save, and the built program is
-  also killed as it saves.
-- That a damaged file is noticed and left alone, including one with random bytes, text or another
-  diary after its own, and that only one copy has the diary at a time, even as exact copies replace
-  the file.
-- That a run starts from the diary in its file, and the diary's page: its order, its words, its
-  keys and pastes. Random play across nights and restarts is compared with a model.
-- That starting and playing stay quick with 1,000 nights, in the built program.
-- That keys leave the game alone while the window is too small to show it.
-- That the screen shows the game faithfully. After every key of those games, the title, the
-  messages and each face's number and warmth are compared with the model. Colors, the highlight,
-  piles that are drawn two cards to a row and other sizes of window have tests of their own.
-- The rest of each message, such as the number of moves and the piles that a hint names. That
-  includes the words about the pillow, and when `t` is offered.
-- That the search finds wins once play has left the deal, and doesn't just give up. Doing what the
-  hints say is also played out to sleep, from random openings.
-- That holding down `h` takes about as long as one hint, in the built program.
-- That a night keeps its deal from one version to the next, for a few nights.
-- Reading the command line, refusing to start without a terminal, quitting, and putting the terminal
-  back.
+`stet test --scripts` checks these on examples, in random games and in the built program.
+- Each key does its own action, once, and `n` asks before it gives up a game that isn't saved. Whole
+  games are played by their keys against a model.
+- Each change is saved before it's shown, and the diary still opens with it after a kill, a power
+  cut or a failing disk. Those are simulated at each step of a save, and the built program is also
+  killed as it saves.
+- If a save fails, a game that's under way goes on, and a night that was just opening goes back to
+  its deal.
+- A damaged file is noticed and left alone, including one with random bytes, text or another diary
+  after its own. Only one copy of the game has the diary at a time, even as exact copies replace the
+  file.
+- A run starts from the diary in its file, even one that an earlier version wrote. The diary's page
+  has the right order and words, and takes its keys and pastes. Random play across nights and
+  restarts is compared with a model.
+- Starting and playing stay quick with 1,000 nights, and holding down `h` takes about as long as one
+  hint. Both are timed in the built program.
+- Keys leave the game alone while the window is too small to show it.
+- The screen shows the game faithfully. After every key of the games that are played against a
+  model, the title, the messages and each face's number and warmth are compared with it. Colors, the
+  highlight, piles that are drawn two cards to a row, other sizes of window and the example above
+  have tests of their own.
+- The rest of each message is right, such as the number of moves and the piles that a hint names.
+  That includes the words about the pillow, and when `t` is offered.
+- The search finds wins once play has left the deal, and doesn't just give up. Doing what the hints
+  say is also played out to sleep, from random openings.
+- A night keeps its deal from one version to the next. That's checked for a few nights.
+- The game reads its command line, refuses to start without a terminal, quits when it's asked to and
+  puts the terminal back.
+
+## When the diary can't be saved
+If the file is damaged, in use by another copy or out of reach, the game says so and you can still
+play. The title then ends with "not saved", the file is left alone, nights open at their deal, and
+`n` asks before it gives up a game. To start afresh after damage, quit, and rename or remove the
+file. The next run makes a new diary.
+
+If the file is replaced during play by an exact copy, as syncing does, saving goes on there.
+
+A file with anything after its diary is damaged, unless that looks like what's left of a save that
+was cut short. A save first puts a spare copy at a multiple of 4,096 bytes, with zeros before it.
+So the game takes all that follows the diary for its own, and erases it, in two cases:
+- It starts with zeros, and they reach such a multiple or the end of the file.
+- It has the start or the end of a diary just where a spare copy's would be.
+
+That's the limit of what the file can show. Text that's added after a kill or a power cut, while a
+spare copy is still in the file, is erased with it. So is a second diary that happens to start on
+such a multiple. One that starts anywhere else is always noticed.

@@ -108,3 +108,30 @@ test "when nothing is being saved, l only says so" {
   expect shown[notice_row] == "The diary is in use, so nothing is being saved."
   expect shown[prompt_row].starts_with("Holding 2 cards")
 }
+
+test "the example in README.md shows this screen" {
+  var app = dealt(1)
+  expected = """
+    The Cool Side Patience                           night 1 · turn 2 · 24 cards
+
+       [a]         b          c         ▸d◂         e          f          g
+    ╭ 5 ─(4)─╮ ╭ 3 ─(6)─╮ ╭ 8 ─(1)─╮ ╭ 2 ─(7)─╮ ╭ 7 ─(2)─╮ ╭ 6 ─(3)─╮ ╭ 6 ▄(3)─╮
+    ╭ 5 ▂(4)─╮ ╭ 1 ─(8)─╮ ╭ 2 ─(7)─╮ ╭ 6 ─(3)─╮ ╭ 8 ─(1)─╮ ╭ 2 ─(7)─╮ │  mild  │
+    │  cool  │ ╭ 8 ─(1)─╮ ╭ 4 ─(5)─╮ ╭ 4 ─(5)─╮ ╭ 7 ─(2)─╮ ╭ 2 ─(7)─╮ ╰────────╯
+    ╰────────╯ ╭ 6 ▄(3)─╮ ╭ 8 ▄(1)─╮ ╭ 5 ▄(4)─╮ ╭ 4 ─(5)─╮ ╭ 8 ▄(1)─╮
+               │  mild  │ │  mild  │ │  mild  │ ╭ 3 ▂(6)─╮ │  mild  │
+               ╰────────╯ ╰────────╯ ╰────────╯ │  cool  │ ╰────────╯
+                                     ┆ 4  (5) ┆ ╰────────╯
+
+
+
+
+
+
+    Found a win in 30 moves. Lay 1 card from a on d.
+    Holding 1 card. Letter to lay, t to turn, ↑↓ more/fewer, Esc to put back.
+
+    a-g pile   u undo   h hint   n new deal   l diary   ? rules   q quit
+    """
+  expect text_after(edit app, "agaeh").lines().map(line => line.trim_end()) == expected.lines()
+}
