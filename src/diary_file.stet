@@ -15,7 +15,8 @@ import ./diary_format { contents_for, diary_in, signature }
 pub type DiaryFile {
   path: Path,
   locked: io.File,
-  contents: List<u8>,  // What this run last read or wrote.
+  // What this run last read or wrote. It's frozen so that borrowing the file doesn't copy it.
+  contents: Frozen<List<u8>>,
 }
 
 // Returns the file, with the diary that it holds. It's created if it's missing.
@@ -32,7 +33,7 @@ pub fn open(path: Path) -> (DiaryFile, Diary) fails Trouble {
 
     contents = read_contents(locked)
     kept = diary_in(contents) else fail Trouble.damaged
-    (DiaryFile { path, locked, contents }, kept)
+    (DiaryFile { path, locked, contents: Frozen.of(contents) }, kept)
   } catch io.Error(_) {
     fail Trouble.out_of_reach
   }
@@ -57,7 +58,7 @@ fn read_contents(file: io.File) -> List<u8> {
 // holds either the old diary or the new one.
 pub fn DiaryFile.save(edit self, kept: Diary, even_if_unchanged: Bool = false) fails Trouble {
   contents = contents_for(kept)
-  if contents == @contents and not even_if_unchanged { return }
+  if contents == @contents.value and not even_if_unchanged { return }
 
   // A signal cancels this task, and a save that's under way should still finish.
   as_cleanup(() => {
@@ -70,14 +71,14 @@ pub fn DiaryFile.save(edit self, kept: Diary, even_if_unchanged: Bool = false) f
     fail Trouble.out_of_reach
   }
 
-  @contents = contents
+  @contents = Frozen.of(contents)
 }
 
 fn DiaryFile.is_locked(self, file: io.File) -> Bool { file.stat().is_same_file(@locked.stat()) }
 
 // If another run is opening the copy just now, there's a spare after the same diary.
 fn DiaryFile.is_exact_copy(self, file: io.File) -> Bool {
-  not @is_locked(file) and read_contents(file).starts_with(@contents)
+  not @is_locked(file) and read_contents(file).starts_with(@contents.value)
 }
 
 // Takes the file that has replaced the diary. Whatever put it there may not have synced it, and a
@@ -90,7 +91,7 @@ fn DiaryFile.move_to_copy(edit self) {
 
 fn DiaryFile.check_unchanged(self, file: io.File) {
   found = read_contents(file)
-  if found != @contents or not @is_locked(file) {
+  if found != @contents.value or not @is_locked(file) {
     fail if diary_in(found) is none { Trouble.damaged } else { Trouble.out_of_reach }
   }
 }
